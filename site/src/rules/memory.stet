@@ -1,0 +1,70 @@
+// What a shrew remembers of the plants, and how it chooses between them. Nothing here can see a
+// real plant, so a choice can only come from distances and from the shrew's own visits.
+import ./places { Distance, Place, Site, distance }
+
+// A reward is counted in licks. No shrew is any more impressed by a visit beyond this many.
+pub const greatest_reward = 100
+
+// This is what a shrew expects of every plant that it hasn't tried.
+pub const hope = 35
+
+// Even a plant that gave nothing keeps this much appeal, so that it can win a shrew back.
+const curiosity = 12
+
+pub type Reward = Int where 0 <= it <= greatest_reward
+pub type Memory { rewards: Map<Site, Reward> = Map() }
+
+pub fn Memory.new() -> Memory {
+  claim every site: Site { result.recall(site) is none }
+
+  Memory {}
+}
+
+// Returns none for a plant that the shrew has never sat on.
+pub fn Memory.recall(self, site: Site) -> Reward? { @rewards.get(site) }
+
+// Each visit moves the memory of that plant halfway to what the shrew was just given.
+pub fn Memory.record(edit self, site: Site, licks: Size) {
+  spec given = min(licks, greatest_reward)
+  claim @recall(site) == ((old @recall(site) else given) + given) / 2
+  claim every other: Site { other == site or @recall(other) == old @recall(other) }
+
+  reward = min(licks, greatest_reward)
+  @rewards[site] = ((@recall(site) else reward) + reward) / 2
+}
+
+fn appeal(remembered: Reward?, away: Distance) -> Int {
+  claim 1 <= result <= 1200
+
+  (curiosity + (remembered else hope)) * 1000 / (away + 100)
+}
+
+pub proof fn generosity_never_hurts(less: Reward, more: Reward, away: Distance) {
+  claim if less < more { appeal(less, away) <= appeal(more, away) }
+}
+
+pub proof fn distance_never_helps(remembered: Reward?, near: Distance, far: Distance) {
+  claim if near < far { appeal(remembered, far) <= appeal(remembered, near) }
+}
+
+// A plant's chance of being the next stop is its share of all the tickets.
+pub fn Memory.tickets(self, from: Place, site: Site) -> Int {
+  claim if from == :plant(site) { result == 0 } else { result > 0 }
+
+  if from == :plant(site) { 0 } else { appeal(@recall(site), distance(from, :plant(site))) }
+}
+
+// Draws the next stop. `roll` should be random, and much larger than the number of tickets.
+pub fn Memory.choose(self, from: Place, roll: Size) -> Site {
+  claim from != :plant(result)
+
+  var ticket = roll % Site.all.sum(site => @tickets(from, site))
+  for site in Site.all {
+    invariant ticket >= 0
+
+    if ticket < @tickets(from, site) { return site }
+    ticket -= @tickets(from, site)
+  }
+
+  panic("every ticket belongs to a plant")
+}

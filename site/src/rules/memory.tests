@@ -1,0 +1,35 @@
+// Counts the rolls that lead to each plant, over one whole cycle of them.
+fn choices(memory: Memory, from: Place) -> List<Int> {
+  rolls = Site.all.sum(site => memory.tickets(from, site))
+  var counts = List.filled(Site.all.size, 0)
+  for roll in 0..rolls { counts[Int(memory.choose(from, roll))] += 1 }
+  counts
+}
+
+test "a shrew that has tried no plant goes by distance alone" {
+  // From Lowii, the others are 409, 217, 741 and 810 away, and each has 47,000 / (100 + that).
+  expect choices(Memory(), :plant(:lowii)) == [92, 0, 148, 55, 51]
+}
+
+test "a generous plant is chosen more, and a mean one less" {
+  var memory = Memory()
+  memory.record(:yours, 88)
+  memory.record(:rajah, 0)
+  expect choices(memory, :plant(:lowii)) == [196, 0, 37, 55, 51]
+}
+
+test "a memory moves halfway at each visit, and a feast counts only up to a limit" {
+  var memory = Memory()
+  memory.record(:yours, 40)
+  expect memory.recall(:yours) == 40 and memory.recall(:rajah) is none
+  memory.record(:yours, 0)
+  expect memory.recall(:yours) == 20
+  memory.record(:yours, 5000)
+  expect memory.recall(:yours) == 60
+}
+
+test "each plant is chosen as often as it has tickets" (visits: List<(Site, u8)>, from: Place) {
+  var memory = Memory()
+  for (site, licks) in visits { memory.record(site, licks) }
+  expect choices(memory, from) == Site.all.map(site => memory.tickets(from, site))
+}
