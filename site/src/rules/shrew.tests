@@ -1,0 +1,64 @@
+const your_seat = Seat { site: :yours, pitcher: 0 }
+
+fn live_through(edit shrew: Shrew, edit supply: Nectar, from: Int, to: Int) {
+  for now in from..=to {
+    shrew.digest(now)
+    shrew.feed(edit supply)
+    shrew.move_on(now, 0)
+  }
+}
+
+// Pip runs 18 ticks to the east bush and eats for 20. Its meal is at tick 39, and due at 179.
+fn seated_pip(at: Int) -> Shrew {
+  var pip = Shrew(:pip), supply = Nectar(0, 0)
+  live_through(edit pip, edit supply, 1, 40)
+  pip.sit(your_seat, at)
+  pip
+}
+
+fn puddle(licks: Int) -> Nectar {
+  var supply = Nectar(licks * nectar.lick, 2000)
+  while supply.reserve > 0 { supply.ooze(0) }
+  supply
+}
+
+test "a shrew sleeps until its time, and then goes to eat" {
+  var tupai = Shrew(:tupai), supply = Nectar(0, 0)
+  live_through(edit tupai, edit supply, 1, 439)
+  expect tupai.doing == :asleep
+  live_through(edit tupai, edit supply, 440, 440)
+  expect tupai.doing is :running(trip) and trip.to is :bush(_)
+}
+
+test "a shrew stays while there's nectar, and then for as long as its patience lasts" {
+  var pip = seated_pip(50), supply = puddle(10)
+  live_through(edit pip, edit supply, 51, 87)
+  expect pip.doing.seat() == your_seat and pip.memory.recall(:yours) is none
+  live_through(edit pip, edit supply, 88, 88)
+  expect pip.doing is :running(trip) and trip.to is :plant(_)
+  expect pip.memory.recall(:yours) == 10
+}
+
+test "one more lick makes the difference between a dropping in the pitcher and one on the moss" {
+  for (licks, paid) in [(11, 0), (12, 1)] {
+    var pip = seated_pip(139), supply = puddle(licks)
+    live_through(edit pip, edit supply, 140, 185)
+    expect pip.gut.droppings.map(dropping => dropping.at) == [179]
+    expect pip.paid_to(:yours) == paid
+  }
+}
+
+test "a shrew that has paid goes back for a berry, or home if it's dusk" {
+  for (now, next) in [(ticks.dusk - 1, Place.bush(:west)), (ticks.dusk, Place.nest)] {
+    var pip = seated_pip(160), supply = puddle(0)
+    live_through(edit pip, edit supply, 161, 180)
+    expect pip.next_stop(:plant(:rajah), now, 0) == next
+  }
+}
+
+test "a shrew that gets no seat moves on, and learns nothing" {
+  var pip = Shrew(:pip), supply = puddle(0)
+  live_through(edit pip, edit supply, 1, 170)
+  expect pip.trips.count(trip => trip.to is :plant(_)) == 2
+  expect Site.all.all(site => pip.memory.recall(site) is none)
+}
