@@ -3,14 +3,14 @@ import ./nectar { Amount }
 import ./places { Pitcher, most_pitchers }
 
 // The plant flowers, and the player wins, at this many droppings.
-pub const flower_price = 28
+pub const flower_price = 22
 
 // Returns how many droppings it takes, in all, to open this pitcher.
 pub table price(pitcher: Pitcher) -> Int {
   0    => 0
-  1    => 3
-  2    => 8
-  else => 16
+  1    => 2
+  2    => 6
+  else => 12
 }
 
 pub fn pitcher_count(earned: Size) -> Int {
@@ -24,10 +24,10 @@ pub fn pitcher_count(earned: Size) -> Int {
 
 // Each pitcher comes with a leaf, so a larger plant brews a little more at each tick.
 pub table brew_rate(pitchers: Int) -> Amount {
-  1    => 2
-  2    => 3
-  3    => 4
-  else => 5
+  1    => 4
+  2    => 5
+  3    => 6
+  else => 8
 }
 
-expect [0, 2, 3, 7, 8, 15, 16, 99].map(earned => pitcher_count(earned)) == [1, 1, 2, 2, 3, 3, 4, 4]
+expect [0, 1, 2, 5, 6, 11, 12, 99].map(earned => pitcher_count(earned)) == [1, 1, 2, 2, 3, 3, 4, 4]

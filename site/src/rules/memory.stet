@@ -6,10 +6,10 @@ import ./places { Distance, Place, Site, distance }
 pub const greatest_reward = 100
 
 // This is what a shrew expects of every plant that it hasn't tried.
-pub const hope = 35
+pub const hope = 25
 
 // Even a plant that gave nothing keeps this much appeal, so that it can win a shrew back.
-const curiosity = 12
+const curiosity = 6
 
 pub type Reward = Int where 0 <= it <= greatest_reward
 pub type Memory { rewards: Map<Site, Reward> = Map() }

@@ -7,15 +7,15 @@ fn choices(memory: Memory, from: Place) -> List<Int> {
 }
 
 test "a shrew that has tried no plant goes by distance alone" {
-  // From Lowii, the others are 409, 217, 741 and 810 away, and each has 47,000 / (100 + that).
-  expect choices(Memory(), :plant(:lowii)) == [92, 0, 148, 55, 51]
+  // From Lowii, the others are 409, 217, 741 and 810 away, and each has 31,000 / (100 + that).
+  expect choices(Memory(), :plant(:lowii)) == [60, 0, 97, 36, 34]
 }
 
 test "a generous plant is chosen more, and a mean one less" {
   var memory = Memory()
-  memory.record(:yours, 88)
+  memory.record(:yours, 94)
   memory.record(:rajah, 0)
-  expect choices(memory, :plant(:lowii)) == [196, 0, 37, 55, 51]
+  expect choices(memory, :plant(:lowii)) == [196, 0, 18, 36, 34]
 }
 
 test "a memory moves halfway at each visit, and a feast counts only up to a limit" {

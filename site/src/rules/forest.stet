@@ -1,0 +1,107 @@
+// The whole game, which is five plants and eight shrews, moved on a tick at a time.
+import random
+import ./cast { Name }
+import ./nectar { Nectar }
+import ./places { Seat, Site }
+import ./plant
+import ./shrew { Shrew }
+
+pub type Forest {
+  pub readonly now: Int = 0,
+  pub readonly shrews: List<Shrew>,
+  supplies: List<Nectar>,
+  dice: random.Rng,
+}
+  claim @supplies.size == Site.all.size
+  // No dropping is ever late.
+  claim every shrew in @shrews { is_on_time(shrew, @now) }
+  // No two shrews ever share a pitcher.
+  claim are_seated_apart(@shrews)
+
+spec fn is_on_time(shrew: Shrew, now: Int) -> Bool {
+  shrew.gut.meals.size == shrew.gut.droppings.size
+    or now < shrew.gut.meals[shrew.gut.meals.size - 1] + shrew.gut.delay
+}
+
+spec fn are_seated_apart(shrews: [Shrew]) -> Bool {
+  every a in 0..shrews.size {
+    every b in 0..shrews.size {
+      a == b or shrews[a].doing.seat() is none or shrews[a].doing.seat() != shrews[b].doing.seat()
+    }
+  }
+}
+
+// The same seed and the same presses always give the same day.
+pub fn Forest.new(seed: Int) -> Forest {
+  Forest {
+    shrews: Name.all.map(name => Shrew(name)),
+    supplies: Site.all.map(site => plant.first_supply(site)),
+    dice: random.new(seed),
+  }
+}
+
+pub fn Forest.supply(self, site: Site) -> read Nectar { @supplies[Int(site)] }
+
+pub fn Forest.earned(self, site: Site) -> Size { @shrews.sum(shrew => shrew.paid_to(site)) }
+
+pub fn Forest.pitcher_count(self, site: Site) -> Int { plant.pitcher_count(site, @earned(site)) }
+
+pub fn Forest.guest(self, seat: Seat) -> read Shrew? {
+  @shrews.first_where(shrew => shrew.doing.seat() == seat)
+}
+
+pub fn Forest.is_over(self) -> Bool {
+  // The day never ends with a dropping still owed.
+  claim if result {
+    every shrew in @shrews { shrew.gut.droppings.size == shrew.gut.meals.size }
+  }
+
+  @shrews.all(shrew => shrew.doing == :home)
+}
+
+// `held` has the pitchers whose buttons the player is holding.
+pub fn Forest.step(edit self, held: [Int]) {
+  claim @now == old @now + 1
+
+  // Nectar that has been licked up never comes back.
+  claim every i in 0..@supplies.size { @supplies[i].licked >= old @supplies[i].licked }
+
+  earnings = Site.all.map(site => @earned(site))
+  @now += 1
+  for site in Site.all {
+    plant.flow(edit @supplies[Int(site)], site, earnings[Int(site)], held)
+  }
+
+  for index in 0..@shrews.size {
+    invariant are_seated_apart(@shrews)
+
+    vacancy = find_vacancy(@shrews, index, earnings)
+    take_turn(edit @shrews[index], edit @supplies, @now, vacancy, @dice.below(1_000_000_000))
+  }
+}
+
+// Returns the first free pitcher of the plant that this shrew is waiting at.
+fn find_vacancy(shrews: [Shrew], index: Int, earnings: [Size]) -> Seat? {
+  claim if result is some(seat) {
+    every shrew in shrews { shrew.doing.seat() != seat }
+  }
+
+  :waiting(site, _) = shrews[index].doing else return none
+  for pitcher in 0..plant.pitcher_count(site, earnings[Int(site)]) {
+    seat = Seat { site, pitcher }
+    if shrews.all(shrew => shrew.doing.seat() != seat) { return seat }
+  }
+
+  none
+}
+
+fn take_turn(edit shrew: Shrew, edit supplies: [Nectar], now: Int, vacancy: Seat?, roll: Size) {
+  claim if is_on_time(old shrew, now - 1) { is_on_time(shrew, now) }
+  claim if shrew.doing.seat() is some(seat) { old shrew.doing.seat() == seat or vacancy == seat }
+  claim every i in 0..supplies.size { supplies[i].licked >= old supplies[i].licked }
+
+  shrew.digest(now)
+  if shrew.doing.seat() is some(seat) { shrew.feed(edit supplies[Int(seat.site)]) }
+  if vacancy is some(seat) { shrew.sit(seat, now) }
+  shrew.move_on(now, roll)
+}
