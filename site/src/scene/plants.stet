@@ -1,0 +1,68 @@
+// The five plants, drawn from the state of the forest.
+import ../rules/forest { Forest }
+import ../rules/growth
+import ../rules/nectar { Nectar }
+import ../rules/places { Pitcher, Seat, Site, most_pitchers }
+import ./pitcher_art { Bud, Flower, Leaf }
+import ./poses
+
+pub view Rival(site: Site, supply: Nectar, earned: Int) {
+  mouth = poses.of_seat(Seat { site, pitcher: 0 })
+
+  <g class="plant plant-{site.name}">
+    <g transform="translate({mouth.x} {mouth.y}) scale({mouth.scale * mouth.facing} {mouth.scale})">
+      <g transform="translate(-26 92)">
+        for angle in [-168, -122, -14] { <Leaf angle={F64(angle)} scale={0.85}/> }
+      </g>
+      <pitcher_art.Pitcher wetness={wetness(supply, 0)}/>
+    </g>
+    <g class="sign" transform="translate({site.x} {site.y + 22})">
+      <rect x="-44" y="-13" width="88" height="26" rx="13"/>
+      <text y="5">"{site.label} " <tspan>{earned}</tspan></text>
+    </g>
+  </g>
+}
+
+pub view YourPlant(supply: Nectar, earned: Size) {
+  <g class="plant plant-yours">
+    <g transform="translate({Site.yours.x} {Site.yours.y + 22})">
+      <ellipse cy="8" rx="150" ry="22" class="shadow"/>
+      for (angle, percent) in [(-160, 105), (-12, 115), (-118, 70), (-48, 80)] key angle {
+        <Leaf angle={F64(angle)} scale={F64(percent) / 100.0}/>
+      }
+      if earned >= growth.flower_price { <Flower/> }
+    </g>
+    for pitcher in 0..most_pitchers { <Stalk pitcher={pitcher}/> }
+    for pitcher in 0..most_pitchers {
+      mouth = poses.of_seat(Seat { site: :yours, pitcher })
+      <g transform="translate({mouth.x} {mouth.y})">
+        if pitcher < growth.pitcher_count(earned) {
+          <g class="pitcher"><pitcher_art.Pitcher wetness={wetness(supply, pitcher)}/></g>
+        } else {
+          <Bud ripeness={F64(earned) / F64(growth.price(pitcher))}/>
+        }
+      </g>
+    }
+  </g>
+}
+
+// A leaf ends in a tendril, which curls down to the base of its pitcher.
+view Stalk(pitcher: Pitcher) {
+  mouth = poses.of_seat(Seat { site: :yours, pitcher })
+  (root_x, root_y) = (F64(Site.yours.x), F64(Site.yours.y + 22))
+  side = (root_x - mouth.x).sign()
+  (tip_x, tip_y) = (mouth.x + 32.0 * side, mouth.y - 42.0)
+  (across, down) = (tip_x - root_x, tip_y - root_y)
+
+  <path
+    class="tendril"
+    d="M{tip_x} {tip_y}C{tip_x - 30.0 * side} {tip_y + 20.0} {mouth.x + 96.0 * side} {mouth.y + 112.0} {mouth.x} {mouth.y + 98.0}"
+  />
+  <g transform="translate({root_x} {root_y})">
+    <Leaf angle={down.atan2(across).to_degrees()} scale={across.hypot(down) / 100.0}/>
+  </g>
+}
+
+fn wetness(supply: Nectar, pitcher: Pitcher) -> F64 {
+  F64(supply.lids[pitcher]) / F64(supply.lid_capacity)
+}

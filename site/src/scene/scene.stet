@@ -1,0 +1,29 @@
+// The picture of the clearing, from back to front.
+import ../rules/forest { Forest }
+import ../rules/places { Bush, Place, Site }
+import ../rules/ticks
+import ./plants { Rival, YourPlant }
+import ./scenery { BerryBush, Nest, Scenery }
+
+pub view Scene(forest: Forest) {
+  // The light changes four times a second, which spares the browser from repainting it all.
+  live day = F64(forest.now - forest.now % 5) / F64(ticks.dusk)
+
+  nest = Place.nest.point()
+
+  <svg
+    class="scene"
+    viewBox="0 0 1000 660"
+    preserveAspectRatio="xMidYMax meet"
+    role="img"
+    aria-label="A mossy clearing, with your pitcher plant in front and four rivals around it"
+  >
+    <Scenery day={@day}/>
+    <Nest x={nest.x} y={nest.y}/>
+    for bush in Bush.all { <BerryBush x={bush.x} y={bush.y}/> }
+    for site in Site.all if site != :yours {
+      <Rival site={site} supply={forest.supply(site)} earned={forest.earned(site)}/>
+    }
+    <YourPlant supply={forest.supply(:yours)} earned={forest.earned(:yours)}/>
+  </svg>
+}
