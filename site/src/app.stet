@@ -1,10 +1,8 @@
-import ./rules/forest { Forest }
+import ./game
 import ./scene/scene { Scene }
-
-var forest = Forest(1)
 
 view Page() {
   <main class="game dark">
-    <div class="stage"><Scene forest={@forest}/></div>
+    <div class="stage"><Scene forest={game.forest} moment={game.moment}/></div>
   </main>
 }

@@ -1,4 +1,4 @@
-import test_tabs { css, open_tab }
+import test_tabs { css, open_tab, wait }
 
 with test_tabs
 
@@ -6,4 +6,20 @@ test "the day begins with one pitcher, three buds and four rivals" {
   tab = open_tab("/")
   expect tab.count(css(".plant-yours .pitcher")) == 1 and tab.count(css(".bud")) == 3
   expect tab.texts(css(".sign")) == ["Lowii 0", "Rajah 0", "Macro 0", "Ephi 0"]
+}
+
+// Pip eats at 1.95 s, and takes 7 s to digest.
+test "a shrew's dial counts the seconds since its meal, and fills as the dropping nears" {
+  tab = open_tab("/")
+  wait(1s)
+  expect tab.texts(css("[data-shrew=pip] .dial-empty text")) == ["–"]
+  wait(2.2s)
+  expect tab.texts(css("[data-shrew=pip] .dial-early text")) == ["1s"]
+  wait(2.3s)
+  expect tab.texts(css("[data-shrew=pip] .dial-ready text")) == ["3s"]
+  expect tab.attribute(css("[data-shrew=pip] .dial-ring"), "stroke-dasharray") == "51 100"
+  expect tab.count(css(".wasted, .catch")) == 0
+  wait(3.7s)
+  expect tab.texts(css("[data-shrew=pip] .dial-empty text")) == ["7s"]
+  expect tab.count(css(".wasted, .catch")) == 1
 }

@@ -2,10 +2,12 @@
 import ../rules/forest { Forest }
 import ../rules/places { Bush, Place, Site }
 import ../rules/ticks
+import ./droppings { LatestCatch, Litter }
 import ./plants { Rival, YourPlant }
 import ./scenery { BerryBush, Nest, Scenery }
+import ./shrews { Shrews }
 
-pub view Scene(forest: Forest) {
+pub view Scene(forest: Forest, moment: F64) {
   // The light changes four times a second, which spares the browser from repainting it all.
   live day = F64(forest.now - forest.now % 5) / F64(ticks.dusk)
 
@@ -21,9 +23,12 @@ pub view Scene(forest: Forest) {
     <Scenery day={@day}/>
     <Nest x={nest.x} y={nest.y}/>
     for bush in Bush.all { <BerryBush x={bush.x} y={bush.y}/> }
+    for shrew in forest.shrews key shrew.name { <Litter gut={shrew.gut}/> }
     for site in Site.all if site != :yours {
       <Rival site={site} supply={forest.supply(site)} earned={forest.earned(site)}/>
     }
     <YourPlant supply={forest.supply(:yours)} earned={forest.earned(:yours)}/>
+    for shrew in forest.shrews key shrew.name { <LatestCatch gut={shrew.gut} now={forest.now}/> }
+    <Shrews forest={forest} moment={moment}/>
   </svg>
 }
