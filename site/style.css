@@ -1,5 +1,6 @@
 @import "stet/look";
 @import "./styles/frame.css";
+@import "./styles/dock.css";
 @import "./styles/plants.css";
 @import "./styles/shrews.css";
 

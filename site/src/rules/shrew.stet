@@ -61,6 +61,11 @@ pub fn Shrew.paid_to(self, site: Site) -> Size {
   @gut.droppings.count(dropping => dropping.is_caught_by(site))
 }
 
+// A visit lasts for one tick for each lick and each dry sniff.
+pub fn Shrew.paid_during(self, visit: Visit) -> Bool {
+  @gut.droppings.any(dropping => 0 < dropping.at - visit.since <= visit.licks + visit.dry_ticks)
+}
+
 fn Shrew.landing(self, now: Int) -> Landing {
   claim every seat: Seat { (result == :pitcher(seat)) == (@doing.seat() == seat) }
 

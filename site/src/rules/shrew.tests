@@ -45,6 +45,7 @@ test "one more lick makes the difference between a dropping in the pitcher and o
     live_through(edit pip, edit supply, 140, 185)
     expect pip.gut.droppings.map(dropping => dropping.at) == [179]
     expect pip.paid_to(:yours) == paid
+    expect pip.visits.count(visit => pip.paid_during(visit)) == paid
   }
 }
 

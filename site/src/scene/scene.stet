@@ -7,7 +7,7 @@ import ./plants { Rival, YourPlant }
 import ./scenery { BerryBush, Nest, Scenery }
 import ./shrews { Shrews }
 
-pub view Scene(forest: Forest, moment: F64) {
+pub view Scene(forest: Forest, moment: F64, children: view()) {
   // The light changes four times a second, which spares the browser from repainting it all.
   live day = F64(forest.now - forest.now % 5) / F64(ticks.dusk)
 
@@ -30,5 +30,6 @@ pub view Scene(forest: Forest, moment: F64) {
     <YourPlant supply={forest.supply(:yours)} earned={forest.earned(:yours)}/>
     for shrew in forest.shrews key shrew.name { <LatestCatch gut={shrew.gut} now={forest.now}/> }
     <Shrews forest={forest} moment={moment}/>
+    children()
   </svg>
 }

@@ -1,0 +1,51 @@
+// Which of the ooze buttons are being held, by keys, fingers or the mouse.
+import ./rules/forest { Forest }
+import ./rules/places { Pitcher, Seat }
+
+pub type Target = one(Pitcher) | every_guest
+
+// Each key and each finger lets go by itself, so two of them can hold the same pitcher.
+type Grip = by_key(code: Text) | by_pointer(id: Int)
+
+var grips = Map<Grip, Target>()
+
+pub fn press_key(event: KeyEvent, target: Target) {
+  event.prevent_default()
+  @grips[:by_key(event.code)] = target
+}
+
+pub fn release_key(event: KeyEvent) {
+  // Otherwise, letting go of Space would click whichever button has the focus.
+  if @grips.swap_remove(:by_key(event.code)) is not none { event.prevent_default() }
+}
+
+pub fn press_pointer(event: PointerEvent, target: Target) {
+  if event.button == 0 { @grips[:by_pointer(event.id)] = target }
+}
+
+pub fn release_pointer(event: PointerEvent) { _ = @grips.swap_remove(:by_pointer(event.id)) }
+
+pub fn release_all() { @grips = Map<Grip, Target>() }
+
+// This goes by the physical key, since the digits need Shift on some keyboards.
+pub fn target_of(event: KeyEvent) -> Target? {
+  if event.ctrl or event.alt or event.meta { return none }
+  if event.code == "Space" { return :every_guest }
+  digit = try (event.code.strip_prefix("Digit") else try event.code.strip_prefix("Numpad")).to_int()
+  :one(try Pitcher.of(digit - 1))
+}
+
+pub fn held_pitchers(forest: Forest) -> List<Int> {
+  @grips.values().flat_map(target => pitchers_of(target, forest))
+}
+
+// With no guests, Space wets the first pitcher, which is where the next shrew will sit.
+fn pitchers_of(target: Target, forest: Forest) -> List<Int> {
+  if target is :one(pitcher) { return [pitcher] }
+  var taken = List<Int>()
+  for pitcher in 0..places.most_pitchers {
+    if forest.guest(Seat { site: :yours, pitcher }) is not none { taken.push(pitcher) }
+  }
+
+  if taken.is_empty() { [0] } else { taken }
+}

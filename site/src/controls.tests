@@ -1,0 +1,78 @@
+import test_tabs { BrowserTab, css, open_blank_tab, open_tab, wait }
+
+with test_tabs
+
+const first_button = "Ooze pitcher 1"
+
+// On this day, Pip sits on the first pitcher at 3.4 s, and its meal drops at 8.95 s.
+fn open_game() -> BrowserTab { open_tab("/?seed=5") }
+
+fn is_oozing(tab: BrowserTab) -> Bool { tab.attribute(first_button, "aria-pressed") == "true" }
+
+fn guest(tab: BrowserTab) -> List<Text> { tab.texts(css("#pitcher-0 strong, #pitcher-0 small")) }
+
+test "holding Space keeps a shrew until it pays" {
+  tab = open_game()
+  wait(3.6s)
+  expect guest(tab) == ["Pip", "Too soon"]
+  tab.key_down("space")
+  wait(1s)
+  expect guest(tab) == ["Pip", "Nearly ready!"] and tab.count(css(".shrew.licking")) >= 1
+  wait(4.5s)
+  expect guest(tab) == ["Pip", "Paid. Let go!"] and tab.texts(css(".catch.yours text")) == ["+1"]
+
+  // That's 110 ticks of licking at 10 and a puddle of 90, less 4 brewed at all but the first.
+  expect tab.texts(css(".gauge strong")) == ["11 drops"]
+  tab.key_up("space")
+  wait(2s)
+  expect guest(tab) != ["Pip", "Paid. Let go!"]
+}
+
+test "a shrew that's offered nothing leaves, and costs nothing" {
+  tab = open_game()
+  wait(4.1s)
+  expect tab.attribute(css(".patience"), "style") == "width: 50%;"
+  wait(0.8s)
+  expect guest(tab) == ["Vacant", "Hold to ooze"]
+  expect tab.texts(css(".gauge strong")) == ["15 drops"]
+}
+
+test "the mouse oozes on the button or on the pitcher, and can let go anywhere" {
+  tab = open_game()
+  tab.hover(each(first_button, css(".handle")))
+  tab.pointer_down()
+  expect is_oozing(tab)
+  tab.hover(css(".gauge"))
+  expect is_oozing(tab)
+  tab.pointer_up()
+  expect not is_oozing(tab)
+}
+
+test "a pitcher oozes until the last thing that holds it lets go" {
+  tab = open_blank_tab()
+  tab.add_touch_screen()
+  tab.visit("/")
+  tab.key_down("1")
+  tab.finger_down(first_button, 5.0, 5.0)
+  tab.key_up("1")
+  expect is_oozing(tab)
+  tab.cancel_touch()
+  expect not is_oozing(tab)
+}
+
+test "Enter holds the button that has the focus" {
+  tab = open_game()
+  tab.focus(first_button)
+  tab.key_down("enter")
+  expect is_oozing(tab)
+  tab.key_up("enter")
+  expect not is_oozing(tab)
+}
+
+test "a bud can't ooze, and nor can a browser's shortcut" {
+  tab = open_game()
+  expect tab.is_disabled("Ooze pitcher 2")
+  expect tab.texts(css(".ooze:disabled small")) == ["Opens at 2", "Opens at 6", "Opens at 12"]
+  for key in ["2", "5", "0", "Control", "1"] { tab.key_down(key) }
+  expect tab.count(css(".ooze[aria-pressed=true]")) == 0
+}

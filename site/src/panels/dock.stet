@@ -1,0 +1,74 @@
+// The nectar gauge, and a button for each pitcher that says who is on it.
+import ../controls
+import ../game
+import ../rules/growth
+import ../rules/nectar
+import ../rules/outlook
+import ../rules/places { Pitcher, Seat, most_pitchers }
+import ../rules/shrew { Shrew, patience }
+import ../scene/shrews { Dial }
+
+pub view Dock() {
+  <section class="dock" aria-label="Your pitchers">
+    <Gauge/>
+    for pitcher in 0..most_pitchers { <OozeButton pitcher={pitcher}/> }
+  </section>
+}
+
+view Gauge() {
+  live supply = game.forest.supply(:yours)
+  live drops = @supply.reserve / nectar.drop
+
+  <div class="gauge" class.low={@drops < 2}>
+    <p>"Nectar " <strong>{@drops.with_noun("drop", "drops")}</strong></p>
+    <div class="bar"><div style.width="{@supply.reserve * 100 / @supply.capacity}%"></div></div>
+    <small>"A drop keeps a shrew for a second."</small>
+  </div>
+}
+
+view OozeButton(pitcher: Pitcher) {
+  live is_grown = pitcher < game.forest.pitcher_count(:yours)
+  live guest = game.forest.guest(Seat { site: :yours, pitcher })
+  live is_ready = @guest is some(shrew) and outlook.of(shrew, game.forest.now) == :ready
+
+  <button
+    class="ooze plain"
+    class.ready={@is_ready}
+    aria-label="Ooze pitcher {pitcher + 1}"
+    aria-describedby="pitcher-{pitcher}"
+    aria-pressed={@is_grown and game.held.has(pitcher)}
+    disabled={not @is_grown}
+    on.pointerdown={controls.press_pointer(event, :one(pitcher))}
+    on.pointermove={}
+    on.keydown.enter={controls.press_key(event, :one(pitcher))}
+    on.contextmenu.prevent={}
+  >
+    <kbd>{pitcher + 1}</kbd>
+    <span class="occupant" id="pitcher-{pitcher}">
+      if @guest is some(shrew) {
+        <Guest shrew={shrew} now={game.forest.now}/>
+      } else if @is_grown {
+        <span><strong>"Vacant"</strong><small>"Hold to ooze"</small></span>
+      } else {
+        <span><strong>"Bud"</strong><small>"Opens at {growth.price(pitcher)}"</small></span>
+      }
+    </span>
+  </button>
+}
+
+view Guest(shrew: Shrew, now: Int) {
+  :seated(visit) = shrew.doing else return
+
+  <svg viewBox="-22 -22 44 44" aria-hidden="true"><Dial shrew={shrew} now={now}/></svg>
+  <span>
+    <strong style.color={shrew.name.color}>{shrew.name.label}</strong>
+    <small>
+      match outlook.of(shrew, now) {
+        :ready => "Nearly ready!"
+        :early => "Too soon"
+        :empty => if shrew.paid_during(visit) { "Paid. Let go!" } else { "Already went" }
+      }
+    </small>
+  </span>
+  <span class="patience" style.width="{100 - visit.dry_ticks * 100 / patience}%"></span>
+}
