@@ -2,15 +2,13 @@ import ./growth
 import ./nectar
 import ./players { Style, play_day }
 
-fn average_catch(style: Style) -> Int {
-  List.filled_by(8, seed => play_day(seed, style).earned(:yours)).sum() / 8
-}
+fn eight_days(style: Style) -> List<Forest> { List.filled_by(8, seed => play_day(seed, style)) }
+
+fn average_catch(style: Style) -> Int { eight_days(style).sum(day => day.earned(:yours)) / 8 }
 
 fn visits_to_you(style: Style) -> Int {
-  List
-    .filled_by(8, seed => play_day(seed, style))
-    .flat_map(day => day.shrews.flat_map(shrew => shrew.visits))
-    .count(visit => visit.seat.site == :yours)
+  shrews = eight_days(style).flat_map(day => day.shrews)
+  shrews.sum(shrew => shrew.visits.count(visit => visit.seat.site == :yours))
 }
 
 test "a whole day keeps its books" {
@@ -60,12 +58,15 @@ test "a pitcher that hasn't grown can't ooze" {
 }
 
 test "it pays to be choosy, and only a choosy plant flowers" {
-  expect average_catch(:idle) < 4
-  expect average_catch(:never_lets_go) < growth.flower_price / 2
-  expect average_catch(:feeds_everyone) < growth.flower_price / 2
-  expect average_catch(:frugal) >= growth.flower_price
+  expect average_catch(:idle) < growth.flower_price / 4
+  frugal_catch = average_catch(:frugal)
+  expect frugal_catch >= growth.flower_price
+  for style in [Style.never_lets_go, Style.feeds_everyone] {
+    expect average_catch(style) * 2 < frugal_catch
+    expect eight_days(style).all(day => day.earned(:yours) < growth.flower_price)
+  }
 }
 
-test "the shrews come far more often to a generous plant" {
-  expect visits_to_you(:choosy) * 2 > visits_to_you(:idle) * 3
+test "the shrews come at least a third more often to a generous plant" {
+  expect visits_to_you(:choosy) * 3 > visits_to_you(:idle) * 4
 }

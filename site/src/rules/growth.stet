@@ -3,7 +3,7 @@ import ./nectar { Amount }
 import ./places { Pitcher, most_pitchers }
 
 // The plant flowers, and the player wins, at this many droppings.
-pub const flower_price = 22
+pub const flower_price = 24
 
 // Returns how many droppings it takes, in all, to open this pitcher.
 pub table price(pitcher: Pitcher) -> Int {

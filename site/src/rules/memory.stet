@@ -23,14 +23,21 @@ pub fn Memory.new() -> Memory {
 // Returns none for a plant that the shrew has never sat on.
 pub fn Memory.recall(self, site: Site) -> Reward? { @rewards.get(site) }
 
-// Each visit moves the memory of that plant halfway to what the shrew was just given.
+// A shrew is quick to notice generosity and slow to forget it. A good visit moves what it expects
+// of that plant half of the way to what it was given, and a poor one moves it only a quarter.
 pub fn Memory.record(edit self, site: Site, licks: Size) {
   spec given = min(licks, greatest_reward)
-  claim @recall(site) == ((old @recall(site) else given) + given) / 2
+  spec before = old @recall(site) else hope
+  claim @recall(site)
+    == (if given > before { (before + given) / 2 } else { (3 * before + given) / 4 })
+
+  // A shrew never thinks less of a plant for a treat, nor more of it for a snub.
+  claim @recall(site) is some(after) and min(before, given) <= after <= max(before, given)
   claim every other: Site { other == site or @recall(other) == old @recall(other) }
 
-  reward = min(licks, greatest_reward)
-  @rewards[site] = ((@recall(site) else reward) + reward) / 2
+  expected = @recall(site) else hope
+  surprise = min(licks, greatest_reward) - expected
+  @rewards[site] = expected + surprise.floor_div(if surprise > 0 { 2 } else { 4 })
 }
 
 fn appeal(remembered: Reward?, away: Distance) -> Int {

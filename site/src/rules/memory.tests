@@ -13,19 +13,21 @@ test "a shrew that has tried no plant goes by distance alone" {
 
 test "a generous plant is chosen more, and a mean one less" {
   var memory = Memory()
-  memory.record(:yours, 94)
+  memory.record(:yours, 95)
   memory.record(:rajah, 0)
-  expect choices(memory, :plant(:lowii)) == [196, 0, 18, 36, 34]
+
+  // It now expects 60 and 18.
+  expect choices(memory, :plant(:lowii)) == [129, 0, 75, 36, 34]
 }
 
-test "a memory moves halfway at each visit, and a feast counts only up to a limit" {
+test "a memory rises faster than it falls, and a feast counts only up to a limit" {
   var memory = Memory()
-  memory.record(:yours, 40)
+  memory.record(:yours, 55)
   expect memory.recall(:yours) == 40 and memory.recall(:rajah) is none
   memory.record(:yours, 0)
-  expect memory.recall(:yours) == 20
+  expect memory.recall(:yours) == 30
   memory.record(:yours, 5000)
-  expect memory.recall(:yours) == 60
+  expect memory.recall(:yours) == 65
 }
 
 test "each plant is chosen as often as it has tickets" (visits: List<(Site, u8)>, from: Place) {

@@ -24,9 +24,9 @@ fn puddle(licks: Int) -> Nectar {
 
 test "a shrew sleeps until its time, and then goes to eat" {
   var tupai = Shrew(:tupai), supply = Nectar(0, 0)
-  live_through(edit tupai, edit supply, 1, 439)
+  live_through(edit tupai, edit supply, 1, 159)
   expect tupai.doing == :asleep
-  live_through(edit tupai, edit supply, 440, 440)
+  live_through(edit tupai, edit supply, 160, 160)
   expect tupai.doing is :running(trip) and trip.to is :bush(_)
 }
 
@@ -36,7 +36,7 @@ test "a shrew stays while there's nectar, and then for as long as its patience l
   expect pip.doing.seat() == your_seat and pip.memory.recall(:yours) is none
   live_through(edit pip, edit supply, 88, 88)
   expect pip.doing is :running(trip) and trip.to is :plant(_)
-  expect pip.memory.recall(:yours) == 10
+  expect pip.memory.recall(:yours) == 21
 }
 
 test "one more lick makes the difference between a dropping in the pitcher and one on the moss" {
