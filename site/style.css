@@ -1,6 +1,7 @@
 @import "stet/look";
 @import "./styles/frame.css";
 @import "./styles/dock.css";
+@import "./styles/side.css";
 @import "./styles/plants.css";
 @import "./styles/shrews.css";
 

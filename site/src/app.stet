@@ -2,21 +2,47 @@ import ./controls
 import ./game
 import ./panels/dock { Dock }
 import ./panels/handles { Handles }
+import ./panels/top_bar { TopBar }
+import ./panels/welcome { Welcome }
 import ./scene/scene { Scene }
 
 view Page() {
   <main
-    class="game dark"
-    on.keydown={if controls.target_of(event) is some(target) { controls.press_key(event, target) }}
+    class="game dark phase-{game.phase.name}"
+    on.keydown={press_key(event)}
     on.keyup={controls.release_key(event)}
     on.pointerup={controls.release_pointer(event)}
     on.pointercancel={controls.release_pointer(event)}
   >
+    <TopBar/>
     <div class="stage">
       <Scene forest={game.forest} moment={game.moment}>
-        <Handles pitcher_count={game.forest.pitcher_count(:yours)}/>
+        if game.phase == :playing {
+          <Handles pitcher_count={game.forest.pitcher_count(:yours)}/>
+        }
       </Scene>
+      if game.phase == :paused { <PauseCard/> }
     </div>
     <Dock/>
+    if game.phase == :demonstration { <Welcome/> }
   </main>
+}
+
+fn press_key(event: KeyEvent) {
+  if event.key is "p" | "P" | "Escape" and not (event.repeat or event.ctrl or event.meta) {
+    game.toggle_pause()
+  } else if game.phase == :playing and controls.target_of(event) is some(target) {
+    controls.press_key(event, target)
+  } else if event.repeat and event.key is " " | "Enter" {
+    // A key that was already down for oozing mustn't press a button that has just appeared.
+    event.prevent_default()
+  }
+}
+
+view PauseCard() {
+  <section class="pause-card" aria-label="Paused">
+    <h2>"Paused"</h2>
+    <button class="primary" autofocus on.click={game.toggle_pause()}>"Carry on"</button>
+    <button on.click={game.start()}>"Start again"</button>
+  </section>
 }

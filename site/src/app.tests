@@ -1,16 +1,16 @@
-import test_tabs { css, open_tab, wait }
+import test_tabs { css, wait }
+import ./helpers { open_game }
 
 with test_tabs
 
 test "the day begins with one pitcher, three buds and four rivals" {
-  tab = open_tab("/")
+  tab = open_game()
   expect tab.count(css(".plant-yours .pitcher")) == 1 and tab.count(css(".bud")) == 3
   expect tab.texts(css(".sign")) == ["Lowii 0", "Rajah 0", "Macro 0", "Ephi 0"]
 }
 
-// Pip eats at 1.95 s, and takes 7 s to digest.
 test "a shrew's dial counts the seconds since its meal, and fills as the dropping nears" {
-  tab = open_tab("/")
+  tab = open_game()
   wait(1s)
   expect tab.texts(css("[data-shrew=pip] .dial-empty text")) == ["–"]
   wait(2.2s)

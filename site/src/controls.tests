@@ -1,13 +1,9 @@
-import test_tabs { BrowserTab, css, open_blank_tab, open_tab, wait }
+import test_tabs { BrowserTab, css, open_blank_tab, wait }
+import ./helpers { is_oozing, open_game }
 
 with test_tabs
 
 const first_button = "Ooze pitcher 1"
-
-// On this day, Pip sits on the first pitcher at 3.4 s, and its meal drops at 8.95 s.
-fn open_game() -> BrowserTab { open_tab("/?seed=5") }
-
-fn is_oozing(tab: BrowserTab) -> Bool { tab.attribute(first_button, "aria-pressed") == "true" }
 
 fn guest(tab: BrowserTab) -> List<Text> { tab.texts(css("#pitcher-0 strong, #pitcher-0 small")) }
 
@@ -52,6 +48,7 @@ test "a pitcher oozes until the last thing that holds it lets go" {
   tab = open_blank_tab()
   tab.add_touch_screen()
   tab.visit("/")
+  tab.click("Open for the day")
   tab.key_down("1")
   tab.finger_down(first_button, 5.0, 5.0)
   tab.key_up("1")
@@ -74,5 +71,5 @@ test "a bud can't ooze, and nor can a browser's shortcut" {
   expect tab.is_disabled("Ooze pitcher 2")
   expect tab.texts(css(".ooze:disabled small")) == ["Opens at 2", "Opens at 6", "Opens at 12"]
   for key in ["2", "5", "0", "Control", "1"] { tab.key_down(key) }
-  expect tab.count(css(".ooze[aria-pressed=true]")) == 0
+  expect not is_oozing(tab)
 }

@@ -2,6 +2,8 @@
 import router
 import ./controls
 import ./rules/forest { Forest }
+import ./rules/opening
+import ./rules/outlook
 import ./rules/ticks
 
 const tick_ms = 1000.0 / F64(ticks.per_second)
@@ -9,27 +11,64 @@ const tick_ms = 1000.0 / F64(ticks.per_second)
 // After a stall, the forest catches up by no more than this, so that nobody slips away unseen.
 const longest_frame_ms = 250.0
 
-pub var forest = Forest(pick_seed())
+// The plant plays by itself in the demonstration, which is what the page opens on.
+pub type Phase = demonstration | playing | paused | over
+
+pub var phase = Phase.demonstration
+pub var forest = new_demonstration()
 
 var spare_ms = 0.0
 
 // This is the time in ticks, with the fraction that lets the shrews move smoothly between them.
 pub live moment = F64(@forest.now) + @spare_ms / tick_ms
 
-pub live held = controls.held_pitchers(@forest)
+pub live earned = @forest.earned(:yours)
 
-// An address such as "?seed=7" always gives the same day.
-fn pick_seed() -> Int { router.query("seed")?.to_int() else Random.below(1_000_000) }
+pub live held = if @phase == :demonstration {
+  outlook.ready_pitchers(@forest)
+} else {
+  controls.held_pitchers(@forest)
+}
 
-// A key that's let go in another window is never reported.
-task watch_focus {
-  loop {
-    await Window.wait_for(["blur"])
-    controls.release_all()
+// It begins partway through a morning, when there's already something to see.
+fn new_demonstration() -> Forest {
+  var morning = Forest(4)
+  while morning.now < 53 * ticks.per_second { morning.step(outlook.ready_pitchers(morning)) }
+  morning
+}
+
+pub fn start() {
+  // An address such as "?seed=7" always gives the same day.
+  seed = router.query("seed")?.to_int() else opening.first_good_seed(Random.below(1_000_000))
+  @forest = Forest(seed)
+  @spare_ms = 0.0
+  enter(:playing)
+}
+
+pub fn toggle_pause() {
+  match @phase {
+    :playing => enter(:paused)
+    :paused => enter(:playing)
+    else => return
   }
 }
 
+fn enter(next: Phase) {
+  controls.release_all()
+  @phase = next
+}
+
+// A key that's let go in another window is never reported, so leaving the window pauses the game.
+task watch_focus {
+  run while @phase == :playing
+
+  await Window.wait_for(["blur", "visibilitychange"])
+  enter(:paused)
+}
+
 task run {
+  run while @phase is :playing | :demonstration
+
   var last_frame = await Window.next_frame()
   loop {
     frame = await Window.next_frame()
@@ -40,8 +79,13 @@ task run {
 
 fn advance(ms: F64) {
   @spare_ms += ms
-  while @spare_ms >= tick_ms {
+  while @spare_ms >= tick_ms and @phase != :over {
     @spare_ms -= tick_ms
     @forest.step(@held)
+    if @forest.is_over() { end_day() }
   }
+}
+
+fn end_day() {
+  if @phase == :demonstration { @forest = new_demonstration() } else { enter(:over) }
 }

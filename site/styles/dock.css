@@ -1,4 +1,5 @@
 .dock {
+  grid-area: dock;
   display: grid;
   grid-template-columns: minmax(0, 1.2fr) repeat(4, minmax(0, 1fr));
   gap: 10px;

@@ -1,5 +1,42 @@
 body { background: var(--night) }
 
-.game { display: grid; grid-template-rows: 1fr auto; height: 100dvh; color: var(--cream); background: var(--night) }
-.stage { position: relative; min-height: 0; overflow: hidden }
-.scene { position: absolute; inset: 0; width: 100%; height: 100%; user-select: none }
+.game {
+  display: grid;
+  grid-template: "top top" auto "stage side" minmax(0, 1fr) "dock side" auto / minmax(0, 1fr) 330px;
+  height: 100dvh;
+  min-height: 480px;
+  outline: none;
+  background: var(--night);
+  color: var(--cream);
+}
+.game p, .game h1, .game h2, .game h3 { margin: 0 }
+
+.top-bar { grid-area: top; display: flex; align-items: center; gap: 12px; height: 58px; padding: 0 16px }
+.top-bar h1 { margin-inline-end: auto; font-size: 1.5rem; white-space: nowrap }
+.clock { min-width: 7em; font-variant-numeric: tabular-nums; text-align: end; white-space: nowrap }
+
+.progress { display: flex; flex: 0 1 520px; align-items: center; gap: 12px; white-space: nowrap }
+.progress strong { color: var(--nectar); font-size: 1.6rem; font-variant-numeric: tabular-nums }
+.progress .bar { position: relative; flex: 1 }
+.progress .bar > div { background: linear-gradient(#c3d955, #8fba45); transition: width 0.4s }
+.progress i { position: absolute; top: 0; width: 3px; height: 100%; background: var(--night) }
+.goal { display: flex; align-items: center; gap: 5px; color: var(--sage) }
+.goal.reached { color: #ff9eaa; font-weight: 700 }
+
+.stage { grid-area: stage; position: relative; margin-inline-start: 16px; overflow: hidden; border-radius: 16px }
+.scene { position: absolute; inset: 0; width: 100%; height: 100%; user-select: none; -webkit-user-select: none }
+.phase-paused .scene * { animation-play-state: paused }
+
+.pause-card {
+  position: absolute;
+  top: 16px;
+  left: 50%;
+  display: flex;
+  align-items: center;
+  gap: 10px;
+  padding: 12px 16px;
+  border-radius: 16px;
+  background: var(--night);
+  white-space: nowrap;
+  translate: -50%;
+}

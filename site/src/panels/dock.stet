@@ -9,7 +9,7 @@ import ../rules/shrew { Shrew, patience }
 import ../scene/shrews { Dial }
 
 pub view Dock() {
-  <section class="dock" aria-label="Your pitchers">
+  <section class="dock" aria-label="Your pitchers" inert={game.phase != :playing}>
     <Gauge/>
     for pitcher in 0..most_pitchers { <OozeButton pitcher={pitcher}/> }
   </section>

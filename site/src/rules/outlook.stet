@@ -1,4 +1,5 @@
 // What the player is told about a shrew's gut.
+import ./forest { Forest }
 import ./shrew { Shrew }
 import ./ticks
 
@@ -20,4 +21,12 @@ pub fn progress(shrew: Shrew, now: Int) -> F64 {
 
 pub fn seconds_since_meal(shrew: Shrew, now: Int) -> Int? {
   (try shrew.gut.since_meal(now)) / ticks.per_second
+}
+
+// Returns the player's pitchers that have a shrew worth keeping.
+pub fn ready_pitchers(forest: Forest) -> List<Int> {
+  forest.shrews.filter_map(shrew => {
+    seat = try shrew.doing.seat()
+    if seat.site == :yours and of(shrew, forest.now) == :ready { Int(seat.pitcher) } else { none }
+  })
 }

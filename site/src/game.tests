@@ -1,0 +1,61 @@
+import test_tabs { BrowserTab, becomes_true, css, open_tab, role, wait }
+import ./helpers { is_oozing, open_game }
+
+with test_tabs
+
+fn clock(tab: BrowserTab) -> Text { tab.texts(role(:timer)).join("") }
+
+test "the plant plays by itself until the player starts, and then the day is new" {
+  tab = open_tab("/")
+  tab.set_frame_rate(10)
+  expect becomes_true(3s, () => is_oozing(tab))
+  tab.press("space")
+  expect clock(tab) == "Dusk in 2:45" and not is_oozing(tab)
+  expect tab.texts(css(".progress p")) == ["0 droppings", "Flower at 24"]
+  expect becomes_true(9s, () => tab.count(css(".ooze.ready")) == 1)
+}
+
+test "a pause stops the clock, and lets go of the nectar" {
+  tab = open_game()
+  wait(2.5s)
+  tab.key_down("1")
+  match each("button", "key", "hidden") {
+    "button" => tab.click("Pause")
+    "key" => tab.press("p")
+    else => {
+      tab.hide()
+      tab.show()
+    }
+  }
+
+  wait(60s)
+  expect clock(tab) == "Dusk in 2:43" and not is_oozing(tab)
+  tab.click("Carry on")
+  wait(1s)
+  expect clock(tab) == "Dusk in 2:42" and not is_oozing(tab)
+}
+
+test "Space doesn't press Pause, nor Carry on if it was already down" {
+  tab = open_game()
+  tab.focus("Pause")
+  tab.press("space")
+  expect not tab.is_visible("Paused")
+  tab.key_down("space")
+  tab.press("escape")
+  tab.key_repeat("space")
+  tab.key_up("space")
+  expect tab.is_visible("Paused")
+  tab.press("space")
+  expect not tab.is_visible("Paused")
+}
+
+test "starting again throws away the day so far" {
+  tab = open_game()
+  tab.key_down("1")
+  wait(9.5s)
+  expect tab.texts(css(".progress p")) == ["1 dropping", "Flower at 24"]
+  tab.click("Pause")
+  tab.click("Start again")
+  expect tab.texts(css(".progress strong, .gauge strong")) == ["0", "15 drops"]
+  expect clock(tab) == "Dusk in 2:45"
+}

@@ -1,0 +1,50 @@
+// The score, the time that's left, and the buttons that aren't part of the game.
+import icons { Icon }
+import ../game
+import ../rules/growth
+import ../rules/ticks
+
+pub view TopBar() {
+  <header class="top-bar">
+    <h1>"The Shrew's Rest Stop"</h1>
+    if game.phase != :demonstration {
+      <Progress earned={game.earned}/>
+      <p class="clock" role="timer">{time_left(game.forest.now)}</p>
+      <button
+        class="icon ghost"
+        aria-label="Pause"
+        aria-pressed={game.phase == :paused}
+        disabled={game.phase == :over}
+        on.click={game.toggle_pause()}
+      >
+        <Icon name={icons.pause}/>
+      </button>
+    }
+  </header>
+}
+
+view Progress(earned: Int) {
+  <div class="progress">
+    <p>
+      <strong>{earned}</strong> if earned == 1 { " dropping" } else { " droppings" }
+    </p>
+    <div class="bar">
+      <div style.width="{min(earned * 100 / growth.flower_price, 100)}%"></div>
+      for pitcher in 1..4 {
+        <i style.left="{growth.price(pitcher) * 100 / growth.flower_price}%"></i>
+      }
+    </div>
+    <p class="goal" class.reached={earned >= growth.flower_price}>
+      <Icon name={icons.flower}/>
+      if earned >= growth.flower_price { "In flower" } else { "Flower at {growth.flower_price}" }
+    </p>
+  </div>
+}
+
+fn time_left(now: Int) -> Text {
+  seconds = (ticks.dusk - now).ceil_div(ticks.per_second)
+  if seconds > 0 { "Dusk in {seconds / 60}:{(seconds % 60).zero_pad(2)}" } else { "Last orders" }
+}
+
+expect time_left(0) == "Dusk in 2:45" and time_left(ticks.dusk - 1) == "Dusk in 0:01"
+expect time_left(ticks.dusk) == "Last orders"

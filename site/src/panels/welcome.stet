@@ -1,0 +1,44 @@
+// What the game is, and how to play it.
+import icons { Icon }
+import ../game
+import ../rules/growth
+
+pub view Welcome() {
+  <aside class="side welcome">
+    <h2>"You are a pitcher plant. You are also a toilet."</h2>
+    <p>
+      "In Borneo, some plants feed nectar to tree shrews, and live on what the shrews leave behind. This is true."
+    </p>
+    <button class="primary" autofocus on.click={game.start()}>"Open for the day"</button>
+    <ul>
+      <li>
+        <Icon name={icons.timer}/>
+        <p>
+          <strong>"Read the dials."</strong>
+          " Each shows how long ago that shrew ate, and turns gold when it's nearly ready to go."
+        </p>
+      </li>
+      <li>
+        <Icon name={icons.droplet}/>
+        <p>
+          <strong>"Hold Space, or a pitcher,"</strong>
+          " to ooze. A shrew stays while there's nectar, and you haven't enough for them all."
+        </p>
+      </li>
+      <li>
+        <Icon name={icons.heart}/>
+        <p>
+          <strong>"They remember."</strong>
+          " Feed a shrew and it calls more often. Snub it and it tries your rivals."
+        </p>
+      </li>
+      <li>
+        <Icon name={icons.flower}/>
+        <p>
+          <strong>"Droppings grow pitchers."</strong>
+          " Catch {growth.flower_price} by nightfall, about three minutes away, and you flower."
+        </p>
+      </li>
+    </ul>
+  </aside>
+}
