@@ -2,6 +2,7 @@ import ./controls
 import ./game
 import ./panels/dock { Dock }
 import ./panels/handles { Handles }
+import ./panels/notebook { Notebook }
 import ./panels/top_bar { TopBar }
 import ./panels/welcome { Welcome }
 import ./scene/scene { Scene }
@@ -24,7 +25,7 @@ view Page() {
       if game.phase == :paused { <PauseCard/> }
     </div>
     <Dock/>
-    if game.phase == :demonstration { <Welcome/> }
+    if game.phase == :demonstration { <Welcome/> } else { <Notebook/> }
   </main>
 }
 

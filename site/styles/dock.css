@@ -3,7 +3,7 @@
   display: grid;
   grid-template-columns: minmax(0, 1.2fr) repeat(4, minmax(0, 1fr));
   gap: 10px;
-  padding: 12px 16px;
+  padding: 12px 0 12px 16px;
 }
 
 .gauge { display: grid; align-content: center; gap: 5px; padding-inline-end: 8px }

@@ -10,6 +10,7 @@ body { background: var(--night) }
   color: var(--cream);
 }
 .game p, .game h1, .game h2, .game h3 { margin: 0 }
+.game h2 { font-family: var(--font-heading) }
 
 .top-bar { grid-area: top; display: flex; align-items: center; gap: 12px; height: 58px; padding: 0 16px }
 .top-bar h1 { margin-inline-end: auto; font-size: 1.5rem; white-space: nowrap }
