@@ -23,3 +23,12 @@ test "a shrew's dial counts the seconds since its meal, and fills as the droppin
   expect tab.texts(css("[data-shrew=pip] .dial-empty text")) == ["7s"]
   expect tab.count(css(".wasted, .catch")) == 1
 }
+
+test "a shrew that's coming is joined to the plant, and wears a path once it arrives" {
+  tab = open_game()
+  path_from_bush = css(`.worn[d="M500 440L640 268"]`)
+  wait(2.5s)
+  expect tab.attribute(css(".approach"), "stroke") == "#ffd166" and tab.count(path_from_bush) == 0
+  wait(1s)
+  expect tab.count(css(".approach")) == 0 and tab.attribute(path_from_bush, "stroke-width") == "6"
+}

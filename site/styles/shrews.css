@@ -51,3 +51,6 @@
 @keyframes ripple { from { opacity: 0.9; transform: scale(0.5) } to { transform: scale(1.8) } }
 @keyframes fall { from { opacity: 1; transform: translateY(-16px) } 80% { opacity: 1 } to { transform: translateY(6px) } }
 @keyframes float { from { transform: translateY(14px) } 70% { opacity: 1 } to { opacity: 0; transform: translateY(-14px) } }
+
+.worn { stroke: #b8a35c; stroke-linecap: round; transition: stroke-width 1s, opacity 1s }
+.approach { stroke-width: 5; stroke-linecap: round; stroke-dasharray: 0 13 }

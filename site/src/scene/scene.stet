@@ -6,6 +6,7 @@ import ./droppings { LatestCatch, Litter }
 import ./plants { Rival, YourPlant }
 import ./scenery { BerryBush, Nest, Scenery }
 import ./shrews { Shrews }
+import ./trails { Approaches, WornPaths }
 
 pub view Scene(forest: Forest, moment: F64, children: view()) {
   // The light changes four times a second, which spares the browser from repainting it all.
@@ -21,6 +22,8 @@ pub view Scene(forest: Forest, moment: F64, children: view()) {
     aria-label="A mossy clearing, with your pitcher plant in front and four rivals around it"
   >
     <Scenery day={@day}/>
+    <WornPaths forest={forest}/>
+    <Approaches forest={forest} moment={moment}/>
     <Nest x={nest.x} y={nest.y}/>
     for bush in Bush.all { <BerryBush x={bush.x} y={bush.y}/> }
     for shrew in forest.shrews key shrew.name { <Litter gut={shrew.gut}/> }
