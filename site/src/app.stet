@@ -1,5 +1,6 @@
 import ./controls
 import ./game
+import ./panels/coach { Coach }
 import ./panels/dock { Dock }
 import ./panels/handles { Handles }
 import ./panels/notebook { Notebook }
@@ -22,6 +23,7 @@ view Page() {
           <Handles pitcher_count={game.forest.pitcher_count(:yours)}/>
         }
       </Scene>
+      <Coach/>
       if game.phase == :paused { <PauseCard/> }
     </div>
     <Dock/>

@@ -32,3 +32,12 @@ test "a shrew that's coming is joined to the plant, and wears a path once it arr
   wait(1s)
   expect tab.count(css(".approach")) == 0 and tab.attribute(path_from_bush, "stroke-width") == "6"
 }
+
+test "the coach talks the player through the first guest" {
+  tab = open_game()
+  expect tab.texts(css(".coach")) == ["Wait for a shrew with a gold dial to sit on your pitcher."]
+  wait(3.6s)
+  expect tab.texts(css(".coach")) == ["Pip isn't about to pay. Save your nectar."]
+  wait(0.5s)
+  expect tab.texts(css(".coach")) == ["Hold Space or the pitcher until Pip's ring closes!"]
+}

@@ -41,3 +41,7 @@ body { background: var(--night) }
   white-space: nowrap;
   translate: -50%;
 }
+
+.coach { position: absolute; inset: 16px 12px auto; display: flex; justify-content: center; pointer-events: none }
+.coach p { padding: 8px 18px; border-radius: 20px; background: #0e1f19d9; font-size: 1.05rem; text-align: center }
+.coach .urgent { background: var(--nectar); color: #2a1500; font-weight: 700 }

@@ -44,6 +44,12 @@ pub fn Forest.supply(self, site: Site) -> read Nectar { @supplies[Int(site)] }
 
 pub fn Forest.earned(self, site: Site) -> Size { @shrews.sum(shrew => shrew.paid_to(site)) }
 
+// Returns the tick of each dropping that a plant has caught, in order.
+pub fn Forest.catch_times(self, site: Site) -> List<Int> {
+  droppings = @shrews.flat_map(shrew => shrew.gut.droppings)
+  droppings.filter(dropping => dropping.is_caught_by(site)).map(dropping => dropping.at).sorted()
+}
+
 pub fn Forest.pitcher_count(self, site: Site) -> Int { plant.pitcher_count(site, @earned(site)) }
 
 pub fn Forest.guest(self, seat: Seat) -> read Shrew? {

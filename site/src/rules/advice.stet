@@ -1,0 +1,48 @@
+// The one thing that's most worth telling the player just now.
+import ./cast { Name }
+import ./forest { Forest }
+import ./growth
+import ./nectar
+import ./outlook
+import ./places { Seat, most_pitchers }
+import ./ticks
+
+const news_lasts = 6 * ticks.per_second
+
+pub type Advice =
+  | wait_for_a_guest
+  | hold(Name)
+  | let_go(Name)
+  | new_pitcher(number: Int)
+  | in_flower
+  | out_of_nectar
+  | dusk
+
+pub fn of(forest: Forest) -> Advice? {
+  if news(forest) is some(advice) { return advice }
+  if forest.supply(:yours).reserve < nectar.drop { return :out_of_nectar }
+  if forest.now >= ticks.dusk { return :dusk }
+  if forest.pitcher_count(:yours) == 1 { lesson(forest) } else { none }
+}
+
+fn news(forest: Forest) -> Advice? {
+  catches = forest.catch_times(:yours)
+  if has_just_reached(catches, growth.flower_price, forest.now) { return :in_flower }
+  for pitcher in reverse 1..most_pitchers {
+    if has_just_reached(catches, growth.price(pitcher), forest.now) {
+      return :new_pitcher(pitcher + 1)
+    }
+  }
+
+  none
+}
+
+fn has_just_reached(catches: [Int], price: Int, now: Int) -> Bool {
+  catches.get(price - 1) is some(at) and now - at < news_lasts
+}
+
+// The player is talked through each guest until the second pitcher opens.
+fn lesson(forest: Forest) -> Advice {
+  guest = forest.guest(Seat { site: :yours, pitcher: 0 }) else return :wait_for_a_guest
+  if outlook.of(guest, forest.now) == :ready { :hold(guest.name) } else { :let_go(guest.name) }
+}
