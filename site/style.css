@@ -2,6 +2,7 @@
 @import "./styles/frame.css";
 @import "./styles/dock.css";
 @import "./styles/side.css";
+@import "./styles/report.css";
 @import "./styles/plants.css";
 @import "./styles/shrews.css";
 

@@ -4,6 +4,7 @@ import ./panels/coach { Coach }
 import ./panels/dock { Dock }
 import ./panels/handles { Handles }
 import ./panels/notebook { Notebook }
+import ./panels/report { Report }
 import ./panels/top_bar { TopBar }
 import ./panels/welcome { Welcome }
 import ./scene/scene { Scene }
@@ -25,6 +26,7 @@ view Page() {
       </Scene>
       <Coach/>
       if game.phase == :paused { <PauseCard/> }
+      if game.phase == :over { <Nightfall/> }
     </div>
     <Dock/>
     if game.phase == :demonstration { <Welcome/> } else { <Notebook/> }
@@ -43,9 +45,22 @@ fn press_key(event: KeyEvent) {
 }
 
 view PauseCard() {
-  <section class="pause-card" aria-label="Paused">
+  <section class="stage-card" aria-label="Paused">
     <h2>"Paused"</h2>
     <button class="primary" autofocus on.click={game.toggle_pause()}>"Carry on"</button>
     <button on.click={game.start()}>"Start again"</button>
   </section>
+}
+
+view Nightfall() {
+  var shows_report = true
+
+  if @shows_report {
+    <Report forest={game.forest} on.close={@shows_report = false}/>
+  } else {
+    <section class="stage-card" aria-label="Nightfall">
+      <button class="primary" autofocus on.click={game.start()}>"Play another day"</button>
+      <button on.click={@shows_report = true}>"See the report"</button>
+    </section>
+  }
 }

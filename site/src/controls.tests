@@ -1,5 +1,5 @@
 import test_tabs { BrowserTab, css, open_blank_tab, wait }
-import ./helpers { is_oozing, open_game }
+import ./helpers { is_oozing, open_game, play_by_the_dials }
 
 with test_tabs
 
@@ -72,4 +72,19 @@ test "a bud can't ooze, and nor can a browser's shortcut" {
   expect tab.texts(css(".ooze:disabled small")) == ["Opens at 2", "Opens at 6", "Opens at 12"]
   for key in ["2", "5", "0", "Control", "1"] { tab.key_down(key) }
   expect not is_oozing(tab)
+}
+
+test "a number key feeds one pitcher, and Space feeds those that have guests" {
+  set_time_limit(180s)
+  tab = open_game()
+  oozing = css(".ooze[aria-pressed=true] kbd")
+  play_by_the_dials(
+    tab,
+    () => tab.count(css(".ooze:not(:disabled)")) == 3 and tab.count(css(".ooze .dial")) == 2,
+  )
+  tab.key_down("2")
+  expect tab.texts(oozing) == ["2"]
+  tab.key_up("2")
+  tab.key_down("space")
+  expect tab.texts(oozing) == tab.texts(css(".ooze:has(.dial) kbd")) and tab.count(oozing) == 2
 }

@@ -1,4 +1,4 @@
-import test_tabs { BrowserTab, css, open_tab }
+import test_tabs { BrowserTab, css, open_tab, wait }
 
 // On this day, Pip eats at 1.95 s and sits on the first pitcher at 3.4 s. Its meal drops at 8.95 s.
 pub const known_day = "/?seed=5"
@@ -10,3 +10,18 @@ pub fn open_game() -> BrowserTab {
 }
 
 pub fn is_oozing(tab: BrowserTab) -> Bool { tab.count(css(".ooze[aria-pressed=true]")) > 0 }
+
+// Looks four times a second, and holds the number key of each pitcher whose button is gold.
+pub fn play_by_the_dials(tab: BrowserTab, is_done: fn() -> Bool) {
+  tab.set_frame_rate(4)
+  var held = List<Text>()
+  while not is_done() {
+    gold = tab.texts(css(".ooze.ready kbd"))
+    for key in held.filter(key => not gold.has(key)) { tab.key_up(key) }
+    for key in gold.filter(key => not held.has(key)) { tab.key_down(key) }
+    held = gold
+    wait(250ms)
+  }
+
+  for key in held { tab.key_up(key) }
+}

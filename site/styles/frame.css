@@ -9,6 +9,7 @@ body { background: var(--night) }
   background: var(--night);
   color: var(--cream);
 }
+.game button:not(.primary, .ghost, .plain, table *) { background: var(--line); color: var(--cream) }
 .game p, .game h1, .game h2, .game h3 { margin: 0 }
 .game h2 { font-family: var(--font-heading) }
 
@@ -28,7 +29,7 @@ body { background: var(--night) }
 .scene { position: absolute; inset: 0; width: 100%; height: 100%; user-select: none; -webkit-user-select: none }
 .phase-paused .scene * { animation-play-state: paused }
 
-.pause-card {
+.stage-card {
   position: absolute;
   top: 16px;
   left: 50%;

@@ -35,7 +35,7 @@
 
 .dial { --face: var(--night); --ring: #8fd0c0; --ink: var(--cream) }
 .dial-ready { --face: var(--nectar); --ring: #7a1f1f; --ink: #2a1500 }
-.dial-empty { --ink: #8ba193; opacity: 0.75 }
+.dial-empty { --face: #22362e; --ink: #a3b8aa }
 .dial-face { fill: var(--face) }
 .dial-track, .dial-ring { fill: none; stroke: var(--ring); stroke-width: 4.5 }
 .dial-track { opacity: 0.2 }

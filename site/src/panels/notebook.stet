@@ -1,9 +1,9 @@
 // A line for each shrew, with its delay, what it's doing, and what it remembers of each plant.
 import ../game
 import ../rules/memory { Memory, Reward, greatest_reward }
+import ../rules/nectar
 import ../rules/places { Site }
 import ../rules/shrew { Activity, Shrew }
-import ../rules/ticks
 import ../scene/shrews { Dial }
 
 pub view Notebook() {
@@ -55,9 +55,7 @@ view Memories(memory: Memory) {
 
 fn describe(reward: Reward?) -> Text {
   licks = reward else return "never visited"
-
-  // A shrew licks once a tick, and a drop lasts for a second.
-  "{ticks.to_seconds(licks).to_fixed(1)} drops"
+  "{nectar.in_drops(licks)} drops"
 }
 
 fn whereabouts(doing: Activity) -> Text {

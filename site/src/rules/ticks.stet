@@ -3,5 +3,3 @@ pub const per_second = 20
 
 // The shrews stop eating at dusk, and the day ends once they've all gone home.
 pub const dusk = 165 * per_second
-
-pub fn to_seconds(ticks: Int) -> F64 { F64(ticks) / F64(per_second) }

@@ -1,0 +1,50 @@
+// A chart of how many droppings each plant had caught, through the day.
+import ../rules/accounts
+import ../rules/forest { Forest }
+import ../rules/growth
+
+const width = 400
+const height = 200
+
+pub view Race(forest: Forest) {
+  live standings = accounts.standings(forest)
+  live top = max(forest.earned(@standings[0]), growth.flower_price)
+
+  goal = level(growth.flower_price, @top)
+
+  <figure class="race">
+    <svg
+      viewBox="-4 -20 {width + 8} {height + 42}"
+      role="img"
+      aria-label="Each plant's droppings through the day"
+    >
+      <path class="axis" d="M0 {height}H{width}"/>
+      <path class="axis goal-line" d="M0 {goal}H{width}"/>
+      <text y={goal - 6}>"Flower at {growth.flower_price}"</text>
+      <text y={height + 18}>"Dawn"</text>
+      <text x={width} y={height + 18} text-anchor="end">"Nightfall"</text>
+      for site in @standings.reversed() {
+        <path
+          class="catches plant-{site.name}"
+          d={staircase(forest.catch_times(site), forest.now, @top)}
+        />
+      }
+    </svg>
+    <ol>
+      for site in @standings {
+        <li class="plant-{site.name}">"{site.label} " <strong>{forest.earned(site)}</strong></li>
+      }
+    </ol>
+  </figure>
+}
+
+fn level(count: Int, top: Int) -> Int { height - count * height / top }
+
+fn staircase(catches: [Int], end: Int, top: Int) -> Text {
+  var path = "M0 {height}"
+  for earlier, at in catches { path.add("H{at * width / end}V{level(earlier + 1, top)}") }
+  path + "H{width}"
+}
+
+expect staircase([], 1000, 20) == "M0 200H400"
+expect staircase([250, 500], 1000, 20) == "M0 200H100V190H200V180H400"

@@ -1,0 +1,72 @@
+// The report at the end of a day.
+import extra/data_table
+import widgets/dialog
+import ../game
+import ../rules/accounts { Account, Verdict }
+import ../rules/forest { Forest }
+import ../rules/growth
+import ../rules/nectar
+import ./race { Race }
+
+table headline(verdict: Verdict) -> Str {
+  :flowered        => "You flowered!"
+  :beat_the_rivals => "The best seat on the mountain"
+  :outdone         => "A lean day"
+}
+
+pub view Report(forest: Forest, on.close) {
+  live earned = forest.earned(:yours)
+
+  <dialog.AlertDialog class="report" aria-labelledby="verdict" on.close={on.close()}>
+    <hgroup>
+      <h2 id="verdict">{headline(accounts.verdict(forest))}</h2>
+      <p>{moral(@earned)}</p>
+    </hgroup>
+    <dl class="stats">
+      <div><dt>"Droppings caught"</dt><dd>"{@earned} of {accounts.all_droppings(forest)}"</dd></div>
+      <div>
+        <dt>"Drops of nectar served"</dt>
+        <dd>{nectar.in_drops(forest.supply(:yours).licked / nectar.lick)}</dd>
+      </div>
+      <div>
+        <dt>"Nectar that paid off"</dt>
+        <dd>
+          if accounts.well_spent(forest) is some(percent) { "{percent}%" } else { "–" }
+        </dd>
+      </div>
+    </dl>
+    <div class="details">
+      <Race forest={forest}/>
+      <GuestBook rows={forest.shrews.map(shrew => accounts.account_of(shrew))}/>
+    </div>
+    <footer>
+      <button on.click={on.close()}>"Look around"</button>
+      <button class="primary" autofocus on.click={game.start()}>"Play another day"</button>
+    </footer>
+  </dialog.AlertDialog>
+}
+
+fn moral(earned: Int) -> Text {
+  short = growth.flower_price - earned
+  if short <= 0 {
+    return "Your seedlings will owe it all to good timing and regular customers."
+  }
+
+  "You were {short.with_noun("dropping", "droppings")} short of flowering. Save your nectar for the gold dials."
+}
+
+view GuestBook(rows: List<Account>) {
+  live columns = [
+    data_table.column("shrew", "Guest"),
+    data_table.column("visits", "Visits", numeric: true),
+    data_table.column("licks", "Nectar", numeric: true),
+    data_table.column("paid", "Paid", numeric: true),
+  ]
+  live table = data_table.table(rows, row => row.shrew, @columns, default_sort: "-paid")
+
+  <data_table.Table table={@table} label="Guest book" cards={false}>
+    view cell(row, field) {
+      if field == "licks" { {nectar.in_drops(row.licks)} } else { {@table.cell_text(row, field)} }
+    }
+  </data_table.Table>
+}

@@ -1,0 +1,53 @@
+import test_tabs { BrowserTab, css, wait }
+import ../helpers { open_game, play_by_the_dials }
+import ../rules/places { Site }
+
+with test_tabs
+
+// Plays a whole day with the 1 key held down, and returns the same day worked out without a page.
+fn play_day(tab: BrowserTab) -> Forest {
+  var model = Forest(5)
+  while not model.is_over() { model.step([0]) }
+  tab.set_frame_rate(4)
+  tab.key_down("1")
+  wait(Duration.from_ms(model.now * 50 + 1000))
+  tab.key_up("1")
+  model
+}
+
+test "the report shows the day that was played" {
+  set_time_limit(180s)
+  tab = open_game()
+  model = play_day(tab)
+  expect Site.all.map(site => model.earned(site)) == [8, 3, 2, 8, 3]
+  expect model.shrews.sum(shrew => shrew.gut.meals.size) == 75
+  expect model.supply(:yours).licked == 20_560
+
+  expect tab.texts(css("#verdict")) == ["A lean day"]
+  expect tab.has_text(css("dialog"), "You were 16 droppings short")
+  expect tab.texts(css(".report dd")) == ["8 of 75", "102.8", "44%"]
+  expect tab.texts(css(".race li")) == ["Macro 8", "You 8", "Lowii 3", "Ephi 3", "Rajah 2"]
+  expect tab.texts(css(".sign")) == ["Lowii 3", "Rajah 2", "Macro 8", "Ephi 3"]
+  expect tab.texts(css(".report tbody tr:first-child td")) == ["Lada", "9", "24.3", "3"]
+  expect tab.count(css(".plant-yours .pitcher")) == 3 and tab.count(css(".flower")) == 0
+  expect tab.count(css(".wasted")) == 75 - 24
+
+  // Macro's first two catches are at ticks 817 and 909 of 3640, and its eighth is at 3553.
+  line = tab.attribute(css(".catches.plant-macrophylla"), "d") else ""
+  expect line.starts_with("M0 200H89V192H99V184") and line.ends_with("H390V134H400")
+
+  tab.press("escape")
+  expect tab.count(css("dialog")) == 0
+  tab.click("See the report")
+  tab.click("Play another day")
+  expect tab.texts(css(".progress strong")) == ["0"] and tab.count(css(".wasted")) == 0
+}
+
+test "a player who does as the page says grows every pitcher, and flowers" {
+  set_time_limit(300s)
+  tab = open_game()
+  play_by_the_dials(tab, () => tab.count(css("#verdict")) == 1)
+  expect tab.texts(css("#verdict")) == ["You flowered!"]
+  expect tab.count(css(".plant-yours .pitcher")) == 4 and tab.count(css(".flower")) == 1
+  expect tab.texts(css(".goal")) == ["In flower"]
+}

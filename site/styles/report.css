@@ -1,0 +1,25 @@
+dialog.report {
+  --background: var(--panel);
+  --card: var(--panel);
+  --popover: var(--panel);
+  --border: var(--line);
+  --muted-foreground: var(--sage);
+  width: min(860px, 100vw - 24px);
+  max-width: none;
+  background: var(--panel);
+  color: var(--cream);
+}
+.report h2 { color: var(--nectar); font-size: 2rem }
+.report .details { display: grid; grid-template-columns: 1.15fr 1fr; align-items: center; gap: 24px }
+.report .details > * { min-width: 0 }
+.report td, .report th { height: auto; padding-block: 5px; background: var(--panel) }
+
+.race { margin: 0 }
+.race svg { width: 100% }
+.race text { fill: var(--sage); font-size: 13px }
+.race .axis { stroke: #48735d }
+.race .goal-line { stroke-dasharray: 4 4 }
+.race .catches { fill: none; stroke: var(--rim); stroke-width: 2; stroke-linejoin: round }
+.race .catches.plant-yours { stroke-width: 4 }
+.race ol { display: flex; flex-wrap: wrap; justify-content: space-between; gap: 4px 10px; margin: 8px 0 0; padding: 0; list-style: none }
+.race li { margin: 0; padding-top: 4px; border-top: 4px solid var(--rim) }
