@@ -5,6 +5,7 @@ import ./rules/forest { Forest }
 import ./rules/opening
 import ./rules/outlook
 import ./rules/ticks
+import ./saved
 
 const tick_ms = 1000.0 / F64(ticks.per_second)
 
@@ -16,6 +17,7 @@ pub type Phase = demonstration | playing | paused | over
 
 pub var phase = Phase.demonstration
 pub var forest = new_demonstration()
+pub var is_new_best = false
 
 var spare_ms = 0.0
 
@@ -87,5 +89,10 @@ fn advance(ms: F64) {
 }
 
 fn end_day() {
-  if @phase == :demonstration { @forest = new_demonstration() } else { enter(:over) }
+  if @phase == :demonstration {
+    @forest = new_demonstration()
+  } else {
+    @is_new_best = saved.record_catch(@earned)
+    enter(:over)
+  }
 }

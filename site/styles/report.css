@@ -10,6 +10,7 @@ dialog.report {
   color: var(--cream);
 }
 .report h2 { color: var(--nectar); font-size: 2rem }
+.report .new-best > * { color: var(--nectar) }
 .report .details { display: grid; grid-template-columns: 1.15fr 1fr; align-items: center; gap: 24px }
 .report .details > * { min-width: 0 }
 .report td, .report th { height: auto; padding-block: 5px; background: var(--panel) }

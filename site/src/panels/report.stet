@@ -6,6 +6,7 @@ import ../rules/accounts { Account, Verdict }
 import ../rules/forest { Forest }
 import ../rules/growth
 import ../rules/nectar
+import ../saved
 import ./race { Race }
 
 table headline(verdict: Verdict) -> Str {
@@ -33,6 +34,12 @@ pub view Report(forest: Forest, on.close) {
         <dd>
           if accounts.well_spent(forest) is some(percent) { "{percent}%" } else { "–" }
         </dd>
+      </div>
+      <div class.new-best={game.is_new_best}>
+        <dt>
+          if game.is_new_best { "A new best!" } else { "Your best" }
+        </dt>
+        <dd>{saved.best}</dd>
       </div>
     </dl>
     <div class="details">

@@ -25,7 +25,8 @@ test "the report shows the day that was played" {
 
   expect tab.texts(css("#verdict")) == ["A lean day"]
   expect tab.has_text(css("dialog"), "You were 16 droppings short")
-  expect tab.texts(css(".report dd")) == ["8 of 75", "102.8", "44%"]
+  expect tab.texts(css(".report dd")) == ["8 of 75", "102.8", "44%", "8"]
+  expect tab.is_visible("A new best!")
   expect tab.texts(css(".race li")) == ["Macro 8", "You 8", "Lowii 3", "Ephi 3", "Rajah 2"]
   expect tab.texts(css(".sign")) == ["Lowii 3", "Rajah 2", "Macro 8", "Ephi 3"]
   expect tab.texts(css(".report tbody tr:first-child td")) == ["Lada", "9", "24.3", "3"]
@@ -41,6 +42,16 @@ test "the report shows the day that was played" {
   tab.click("See the report")
   tab.click("Play another day")
   expect tab.texts(css(".progress strong")) == ["0"] and tab.count(css(".wasted")) == 0
+  tab.reload()
+  expect tab.is_visible("Your best day brought 8 droppings.")
+}
+
+test "a better day in another tab stays the best" {
+  set_time_limit(180s)
+  tab = open_game()
+  tab.store(:local, "records", `{"best":9}`, is_heard: false)
+  _ = play_day(tab)
+  expect tab.texts(css(".stats > :last-child > *")) == ["Your best", "9"]
 }
 
 test "a player who does as the page says grows every pitcher, and flowers" {

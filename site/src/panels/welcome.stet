@@ -2,6 +2,7 @@
 import icons { Icon }
 import ../game
 import ../rules/growth
+import ../saved
 
 pub view Welcome() {
   <aside class="side welcome">
@@ -10,6 +11,9 @@ pub view Welcome() {
       "In Borneo, some plants feed nectar to tree shrews, and live on what the shrews leave behind. This is true."
     </p>
     <button class="primary" autofocus on.click={game.start()}>"Open for the day"</button>
+    if saved.best > 0 {
+      <p class="best">"Your best day brought {saved.best.with_noun("dropping", "droppings")}."</p>
+    }
     <ul>
       <li>
         <Icon name={icons.timer}/>
