@@ -14,7 +14,7 @@ test "a shrew's dial counts the seconds since its meal, and fills as the droppin
   wait(1s)
   expect tab.texts(css("[data-shrew=pip] .dial-empty text")) == ["–"]
   wait(2.2s)
-  expect tab.texts(css("[data-shrew=pip] .dial-early text")) == ["1s"]
+  expect tab.texts(css("[data-shrew=pip] .dial:not(.dial-ready, .dial-empty) text")) == ["1s"]
   wait(2.3s)
   expect tab.texts(css("[data-shrew=pip] .dial-ready text")) == ["3s"]
   expect tab.attribute(css("[data-shrew=pip] .dial-ring"), "stroke-dasharray") == "51 100"

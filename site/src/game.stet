@@ -19,6 +19,9 @@ pub var phase = Phase.demonstration
 pub var forest = new_demonstration()
 pub var is_new_best = false
 
+// This is fixed when a day starts, so that a record is always set in the mode that was played.
+pub var has_hints = true
+
 var spare_ms = 0.0
 
 // This is the time in ticks, with the fraction that lets the shrews move smoothly between them.
@@ -43,6 +46,7 @@ pub fn start() {
   // An address such as "?seed=7" always gives the same day.
   seed = router.query("seed")?.to_int() else opening.first_good_seed(Random.below(1_000_000))
   @forest = Forest(seed)
+  @has_hints = not saved.is_naturalist
   @spare_ms = 0.0
   enter(:playing)
 }
@@ -92,7 +96,7 @@ fn end_day() {
   if @phase == :demonstration {
     @forest = new_demonstration()
   } else {
-    @is_new_best = saved.record_catch(@earned)
+    @is_new_best = saved.record_catch(@earned, @has_hints)
     enter(:over)
   }
 }

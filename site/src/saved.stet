@@ -2,18 +2,30 @@
 import json { Json }
 import storage
 
-data Records { best: Size = 0 }
+data Records { best: Size = 0, best_as_naturalist: Size = 0 }
 Records is Json
 
+data Settings { is_naturalist: Bool = false }
+Settings is Json
+
 live records = storage.slot("records", Records {})
+live settings = storage.slot("settings", Settings {})
 
-pub live best = @records.value.best
+// A naturalist plays without hints, and has only the seconds on each dial to go by.
+pub live is_naturalist = @settings.value.is_naturalist
 
-// Returns true if this catch is better than any before it, in any tab.
-pub fn record_catch(earned: Size) -> Bool {
+pub fn set_naturalist(is_on: Bool) { @settings.change(it => it.is_naturalist = is_on) }
+
+pub fn best(has_hints: Bool) -> Int {
+  if has_hints { @records.value.best } else { @records.value.best_as_naturalist }
+}
+
+// Returns true if this catch is better than any before it in that mode, in any tab.
+pub fn record_catch(earned: Size, has_hints: Bool) -> Bool {
   @records.change(it => {
-    is_best = earned > it.best
-    it.best = max(it.best, earned)
+    edit record = if has_hints { it.best } else { it.best_as_naturalist }
+    is_best = earned > record
+    record = max(record, earned)
     is_best
   })
 }

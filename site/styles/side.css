@@ -34,3 +34,5 @@
 .memory .legend { color: color-mix(in srgb, var(--rim), white 35%); font-weight: 700; line-height: 17px; text-align: start; writing-mode: sideways-lr }
 .memory [role="img"] { position: relative; height: 42px; overflow: hidden; border-radius: 4px; background: var(--panel); line-height: 42px }
 .memory i { position: absolute; inset: auto 0 0; min-height: 2px; background: var(--rim); transition: height 0.5s }
+
+.mode-switch { margin-inline-end: auto; color: var(--sage); font-weight: 400 }

@@ -3,7 +3,7 @@ import ../game
 import ../rules/advice { Advice }
 
 pub view Coach() {
-  live latest = advice.of(game.forest)
+  live latest = advice.of(game.forest, has_hints: game.has_hints)
 
   <div class="coach" role="status">
     if game.phase == :demonstration {

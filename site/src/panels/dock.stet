@@ -5,8 +5,8 @@ import ../rules/growth
 import ../rules/nectar
 import ../rules/outlook
 import ../rules/places { Pitcher, Seat, most_pitchers }
-import ../rules/shrew { Shrew, patience }
-import ../scene/shrews { Dial }
+import ../rules/shrew { Shrew, Visit, patience }
+import ../scene/dial { Dial }
 
 pub view Dock() {
   <section class="dock" aria-label="Your pitchers" inert={game.phase != :playing}>
@@ -33,7 +33,7 @@ view OozeButton(pitcher: Pitcher) {
 
   <button
     class="ooze plain"
-    class.ready={@is_ready}
+    class.ready={game.has_hints and @is_ready}
     aria-label="Ooze pitcher {pitcher + 1}"
     aria-describedby="pitcher-{pitcher}"
     aria-pressed={@is_grown and game.held.has(pitcher)}
@@ -62,13 +62,17 @@ view Guest(shrew: Shrew, now: Int) {
   <svg viewBox="-22 -22 44 44" aria-hidden="true"><Dial shrew={shrew} now={now}/></svg>
   <span>
     <strong style.color={shrew.name.color}>{shrew.name.label}</strong>
-    <small>
-      match outlook.of(shrew, now) {
-        :ready => "Nearly ready!"
-        :early => "Too soon"
-        :empty => if shrew.paid_during(visit) { "Paid. Let go!" } else { "Already went" }
-      }
-    </small>
+    <small>{prospects(shrew, visit, now)}</small>
   </span>
   <span class="patience" style.width="{100 - visit.dry_ticks * 100 / patience}%"></span>
+}
+
+fn prospects(shrew: Shrew, visit: Visit, now: Int) -> Text {
+  if shrew.paid_during(visit) { return "Paid. Let go!" }
+  if not game.has_hints { return "Takes {shrew.name.delay_seconds}s" }
+  match outlook.of(shrew, now) {
+    :ready => "Nearly ready!"
+    :early => "Too soon"
+    :empty => "Already went"
+  }
 }

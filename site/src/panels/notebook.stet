@@ -4,7 +4,7 @@ import ../rules/memory { Memory, Reward, greatest_reward }
 import ../rules/nectar
 import ../rules/places { Site }
 import ../rules/shrew { Activity, Shrew }
-import ../scene/shrews { Dial }
+import ../scene/dial { Dial }
 
 pub view Notebook() {
   <aside class="side notebook" aria-label="Field notes">

@@ -7,6 +7,7 @@ import ../rules/forest { Forest }
 import ../rules/growth
 import ../rules/nectar
 import ../saved
+import ./mode_switch { ModeSwitch }
 import ./race { Race }
 
 table headline(verdict: Verdict) -> Str {
@@ -39,7 +40,7 @@ pub view Report(forest: Forest, on.close) {
         <dt>
           if game.is_new_best { "A new best!" } else { "Your best" }
         </dt>
-        <dd>{saved.best}</dd>
+        <dd>{saved.best(game.has_hints)}</dd>
       </div>
     </dl>
     <div class="details">
@@ -47,6 +48,7 @@ pub view Report(forest: Forest, on.close) {
       <GuestBook rows={forest.shrews.map(shrew => accounts.account_of(shrew))}/>
     </div>
     <footer>
+      <ModeSwitch/>
       <button on.click={on.close()}>"Look around"</button>
       <button class="primary" autofocus on.click={game.start()}>"Play another day"</button>
     </footer>
@@ -59,7 +61,7 @@ fn moral(earned: Int) -> Text {
     return "Your seedlings will owe it all to good timing and regular customers."
   }
 
-  "You were {short.with_noun("dropping", "droppings")} short of flowering. Save your nectar for the gold dials."
+  "You were {short.with_noun("dropping", "droppings")} short of flowering. Save your nectar for the shrews that are nearly ready."
 }
 
 view GuestBook(rows: List<Account>) {

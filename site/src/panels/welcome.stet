@@ -3,16 +3,19 @@ import icons { Icon }
 import ../game
 import ../rules/growth
 import ../saved
+import ./mode_switch { ModeSwitch }
 
 pub view Welcome() {
+  live best = saved.best(not saved.is_naturalist)
+
   <aside class="side welcome">
     <h2>"You are a pitcher plant. You are also a toilet."</h2>
     <p>
       "In Borneo, some plants feed nectar to tree shrews, and live on what the shrews leave behind. This is true."
     </p>
     <button class="primary" autofocus on.click={game.start()}>"Open for the day"</button>
-    if saved.best > 0 {
-      <p class="best">"Your best day brought {saved.best.with_noun("dropping", "droppings")}."</p>
+    if @best > 0 {
+      <p class="best">"Your best day brought {@best.with_noun("dropping", "droppings")}."</p>
     }
     <ul>
       <li>
@@ -44,5 +47,6 @@ pub view Welcome() {
         </p>
       </li>
     </ul>
+    <ModeSwitch/>
   </aside>
 }

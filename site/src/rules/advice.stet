@@ -18,11 +18,11 @@ pub type Advice =
   | out_of_nectar
   | dusk
 
-pub fn of(forest: Forest) -> Advice? {
+pub fn of(forest: Forest, has_hints: Bool = true) -> Advice? {
   if news(forest) is some(advice) { return advice }
   if forest.supply(:yours).reserve < nectar.drop { return :out_of_nectar }
   if forest.now >= ticks.dusk { return :dusk }
-  if forest.pitcher_count(:yours) == 1 { lesson(forest) } else { none }
+  if has_hints and forest.pitcher_count(:yours) == 1 { lesson(forest) } else { none }
 }
 
 fn news(forest: Forest) -> Advice? {

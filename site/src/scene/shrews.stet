@@ -1,7 +1,7 @@
 // The shrews that are out and about, each under a dial that shows how long ago it ate.
 import ../rules/forest { Forest }
-import ../rules/outlook
 import ../rules/shrew { Shrew }
+import ./dial { Dial }
 import ./poses { Pose }
 import ./shrew_art { ShrewArt }
 
@@ -40,25 +40,5 @@ view Tag(shrew: Shrew, now: Int, pose: Pose) {
       <g transform="translate(0 -22)"><Dial shrew={shrew} now={now}/></g>
       <text class="tag-name" y="-48" fill={shrew.name.color}>{shrew.name.label}</text>
     </g>
-  </g>
-}
-
-// The ring closes at the moment that the shrew's meal drops. It fits in a square 44 wide.
-pub view Dial(shrew: Shrew, now: Int) {
-  percent = (100.0 * outlook.progress(shrew, now)).round()
-
-  <g class="dial dial-{outlook.of(shrew, now).name}">
-    <circle class="dial-face" r="21"/>
-    <circle class="dial-track" r="17"/>
-    <circle
-      class="dial-ring"
-      r="17"
-      pathLength="100"
-      stroke-dasharray="{percent} 100"
-      transform="rotate(-90)"
-    />
-    <text y="5">
-      if outlook.seconds_since_meal(shrew, now) is some(seconds) { "{seconds}s" } else { "–" }
-    </text>
   </g>
 }
