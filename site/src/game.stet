@@ -1,11 +1,13 @@
 // The day that's being played, and the loop that moves it on.
 import router
 import ./controls
+import ./rules/cues
 import ./rules/forest { Forest }
 import ./rules/opening
 import ./rules/outlook
 import ./rules/ticks
 import ./saved
+import ./sound
 
 const tick_ms = 1000.0 / F64(ticks.per_second)
 
@@ -48,6 +50,7 @@ pub fn start() {
   @forest = Forest(seed)
   @has_hints = not saved.is_naturalist
   @spare_ms = 0.0
+  sound.switch_on()
   enter(:playing)
 }
 
@@ -88,6 +91,10 @@ fn advance(ms: F64) {
   while @spare_ms >= tick_ms and @phase != :over {
     @spare_ms -= tick_ms
     @forest.step(@held)
+    if @phase == :playing {
+      for cue in cues.of(@forest) { sound.play(cue) }
+    }
+
     if @forest.is_over() { end_day() }
   }
 }

@@ -7,6 +7,8 @@ fn clock(tab: BrowserTab) -> Text { tab.texts(role(:timer)).join("") }
 
 test "the plant plays by itself until the player starts, and then the day is new" {
   tab = open_tab("/")
+  tab.click("Mute")
+  tab.reload()
   tab.set_frame_rate(10)
   expect becomes_true(3s, () => is_oozing(tab))
   tab.press("space")

@@ -3,8 +3,10 @@ import test_tabs { BrowserTab, css, open_tab, wait }
 // On this day, Pip eats at 1.95 s and sits on the first pitcher at 3.4 s. Its meal drops at 8.95 s.
 pub const known_day = "/?seed=5"
 
+// The game is muted, since sound would move the test to Chromium, which is slower.
 pub fn open_game() -> BrowserTab {
   tab = open_tab(known_day)
+  tab.click("Mute")
   tab.click("Open for the day")
   tab
 }

@@ -5,7 +5,7 @@ import storage
 data Records { best: Size = 0, best_as_naturalist: Size = 0 }
 Records is Json
 
-data Settings { is_naturalist: Bool = false }
+data Settings { is_naturalist: Bool = false, is_muted: Bool = false }
 Settings is Json
 
 live records = storage.slot("records", Records {})
@@ -15,6 +15,10 @@ live settings = storage.slot("settings", Settings {})
 pub live is_naturalist = @settings.value.is_naturalist
 
 pub fn set_naturalist(is_on: Bool) { @settings.change(it => it.is_naturalist = is_on) }
+
+pub live is_muted = @settings.value.is_muted
+
+pub fn toggle_muted() { @settings.change(it => it.is_muted = not it.is_muted) }
 
 pub fn best(has_hints: Bool) -> Int {
   if has_hints { @records.value.best } else { @records.value.best_as_naturalist }

@@ -15,6 +15,7 @@ test "a naturalist gets the seconds and no hints, and has a record apart" with t
   set_time_limit(180s)
   tab = open_tab(known_day)
   tab.store(:local, "records", `{"best":30}`)
+  tab.click("Mute")
   tab.click(css(".mode-switch input"))
   tab.reload()
   expect tab.is_checked(css(".mode-switch input")) and tab.count(css(".best")) == 0
@@ -24,11 +25,19 @@ test "a naturalist gets the seconds and no hints, and has a record apart" with t
   expect tab.count(css(".dial-ring, .dial-ready, .dial-empty, .ooze.ready, .coach p")) == 0
 
   // Switching back partway through, even from another tab, doesn't change this day.
-  tab.store(:local, "settings", `{"is_naturalist":false}`)
+  tab.store(:local, "settings", `{"is_naturalist":false,"is_muted":true}`)
   tab.key_down("1")
   tab.set_frame_rate(4)
   wait(220s)
   expect tab.is_visible("A new best!")
   caught = tab.texts(css(".progress strong"))[0]
   expect tab.stored(:local, "records") == "\{\"best\":30,\"best_as_naturalist\":{caught}}"
+}
+
+test "muting lasts through a reload" with test_tabs {
+  tab = open_tab("/")
+  expect tab.attribute("Mute", "aria-pressed") == "false"
+  tab.click("Mute")
+  tab.reload()
+  expect tab.attribute("Mute", "aria-pressed") == "true"
 }

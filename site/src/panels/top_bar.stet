@@ -3,6 +3,8 @@ import icons { Icon }
 import ../game
 import ../rules/growth
 import ../rules/ticks
+import ../saved
+import ../sound
 
 pub view TopBar() {
   <header class="top-bar">
@@ -20,6 +22,9 @@ pub view TopBar() {
         <Icon name={icons.pause}/>
       </button>
     }
+    <button class="icon ghost" aria-label="Mute" aria-pressed={saved.is_muted} on.click={sound.toggle()}>
+      <Icon name={if saved.is_muted { icons.volume_x } else { icons.volume_2 }}/>
+    </button>
   </header>
 }
 
