@@ -5,6 +5,7 @@
 @import "./styles/report.css";
 @import "./styles/plants.css";
 @import "./styles/shrews.css";
+@import "./styles/small_screens.css";
 
 @palette { color: #ffc233 }
 

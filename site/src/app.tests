@@ -1,4 +1,4 @@
-import test_tabs { css, wait }
+import test_tabs { css, open_tab, wait }
 import ./helpers { open_game }
 
 with test_tabs
@@ -40,4 +40,18 @@ test "the coach talks the player through the first guest" {
   expect tab.texts(css(".coach")) == ["Pip isn't about to pay. Save your nectar."]
   wait(0.5s)
   expect tab.texts(css(".coach")) == ["Hold Space or the pitcher until Pip's ring closes!"]
+}
+
+test "the picture and every pitcher's button fit on the screen together" {
+  set_time_limit(120s)
+  (width, height) = each((360, 640), (844, 390), (1280, 720))
+  tab = open_tab("/")
+  tab.set_frame_rate(4)
+  tab.resize(width, height)
+  expect not tab.overflows_horizontally(css("html"))
+  tab.click("Open for the day")
+  expect not tab.overflows_horizontally(css("html"))
+  for box in tab.bounding_boxes(css(".stage, .ooze, .top-bar button")) {
+    expect box.y >= 0.0 and box.y + box.height <= F64(height) and box.x + box.width <= F64(width)
+  }
 }

@@ -51,6 +51,7 @@ pub fn start() {
   @has_hints = not saved.is_naturalist
   @spare_ms = 0.0
   sound.switch_on()
+  Window.scroll_into_view("top")
   enter(:playing)
 }
 

@@ -9,7 +9,7 @@ dialog.report {
   background: var(--panel);
   color: var(--cream);
 }
-.report h2 { color: var(--nectar); font-size: 2rem }
+.report h2 { color: var(--nectar); font-size: 2rem; outline: none }
 .report .new-best > * { color: var(--nectar) }
 .report .details { display: grid; grid-template-columns: 1.15fr 1fr; align-items: center; gap: 24px }
 .report .details > * { min-width: 0 }

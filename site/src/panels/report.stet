@@ -21,7 +21,7 @@ pub view Report(forest: Forest, on.close) {
 
   <dialog.AlertDialog class="report" aria-labelledby="verdict" on.close={on.close()}>
     <hgroup>
-      <h2 id="verdict">{headline(accounts.verdict(forest))}</h2>
+      <h2 id="verdict" tabindex="-1" autofocus>{headline(accounts.verdict(forest))}</h2>
       <p>{moral(@earned)}</p>
     </hgroup>
     <dl class="stats">
@@ -50,7 +50,7 @@ pub view Report(forest: Forest, on.close) {
     <footer>
       <ModeSwitch/>
       <button on.click={on.close()}>"Look around"</button>
-      <button class="primary" autofocus on.click={game.start()}>"Play another day"</button>
+      <button class="primary" on.click={game.start()}>"Play another day"</button>
     </footer>
   </dialog.AlertDialog>
 }

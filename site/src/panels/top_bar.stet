@@ -7,7 +7,7 @@ import ../saved
 import ../sound
 
 pub view TopBar() {
-  <header class="top-bar">
+  <header class="top-bar" id="top">
     <h1>"The Shrew's Rest Stop"</h1>
     if game.phase != :demonstration {
       <Progress earned={game.earned}/>

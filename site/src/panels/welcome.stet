@@ -14,6 +14,7 @@ pub view Welcome() {
       "In Borneo, some plants feed nectar to tree shrews, and live on what the shrews leave behind. This is true."
     </p>
     <button class="primary" autofocus on.click={game.start()}>"Open for the day"</button>
+    <ModeSwitch/>
     if @best > 0 {
       <p class="best">"Your best day brought {@best.with_noun("dropping", "droppings")}."</p>
     }
@@ -47,6 +48,5 @@ pub view Welcome() {
         </p>
       </li>
     </ul>
-    <ModeSwitch/>
   </aside>
 }
