@@ -13,14 +13,15 @@ pub type Forest {
   dice: random.Rng,
 }
   claim @supplies.size == Site.all.size
-  // No dropping is ever late.
+  // No dropping is ever late, or early.
   claim every shrew in @shrews { is_on_time(shrew, @now) }
   // No two shrews ever share a pitcher.
   claim are_seated_apart(@shrews)
 
 spec fn is_on_time(shrew: Shrew, now: Int) -> Bool {
-  shrew.gut.meals.size == shrew.gut.droppings.size
-    or now < shrew.gut.meals[shrew.gut.meals.size - 1] + shrew.gut.delay
+  (meals, droppings) = (shrew.gut.meals, shrew.gut.droppings)
+  is_overdue = meals.size > droppings.size and meals[meals.size - 1] + shrew.gut.delay <= now
+  not is_overdue and every dropping in droppings { dropping.at <= now }
 }
 
 spec fn are_seated_apart(shrews: [Shrew]) -> Bool {
