@@ -4,12 +4,14 @@ import ./helpers { open_game }
 with test_tabs
 
 test "the day begins with one pitcher, three buds and four rivals" {
+  set_time_limit(120s)
   tab = open_game()
   expect tab.count(css(".plant-yours .pitcher")) == 1 and tab.count(css(".bud")) == 3
   expect tab.texts(css(".sign")) == ["Lowii 0", "Rajah 0", "Macro 0", "Ephi 0"]
 }
 
 test "a shrew's dial counts the seconds since its meal, and fills as the dropping nears" {
+  set_time_limit(120s)
   tab = open_game()
   wait(1s)
   expect tab.texts(css("[data-shrew=pip] .dial-empty text")) == ["–"]
@@ -25,6 +27,7 @@ test "a shrew's dial counts the seconds since its meal, and fills as the droppin
 }
 
 test "a shrew that's coming is joined to the plant, and wears a path once it arrives" {
+  set_time_limit(120s)
   tab = open_game()
   path_from_bush = css(`.worn[d="M500 440L640 268"]`)
   wait(2.5s)
@@ -34,6 +37,7 @@ test "a shrew that's coming is joined to the plant, and wears a path once it arr
 }
 
 test "the coach talks the player through the first guest" {
+  set_time_limit(120s)
   tab = open_game()
   expect tab.texts(css(".coach")) == ["Wait for a shrew with a gold dial to sit on your pitcher."]
   wait(3.6s)

@@ -8,6 +8,7 @@ const first_button = "Ooze pitcher 1"
 fn guest(tab: BrowserTab) -> List<Text> { tab.texts(css("#pitcher-0 strong, #pitcher-0 small")) }
 
 test "holding Space keeps a shrew until it pays" {
+  set_time_limit(120s)
   tab = open_game()
   wait(3.6s)
   expect guest(tab) == ["Pip", "Too soon"]
@@ -25,6 +26,7 @@ test "holding Space keeps a shrew until it pays" {
 }
 
 test "a shrew that's offered nothing leaves, and costs nothing" {
+  set_time_limit(120s)
   tab = open_game()
   wait(4.1s)
   expect tab.attribute(css(".patience"), "style") == "width: 50%;"
@@ -34,6 +36,7 @@ test "a shrew that's offered nothing leaves, and costs nothing" {
 }
 
 test "the mouse oozes on the button or on the pitcher, and can let go anywhere" {
+  set_time_limit(120s)
   tab = open_game()
   tab.hover(each(first_button, css(".handle")))
   tab.pointer_down()
@@ -45,6 +48,7 @@ test "the mouse oozes on the button or on the pitcher, and can let go anywhere" 
 }
 
 test "a pitcher oozes until the last thing that holds it lets go" {
+  set_time_limit(120s)
   tab = open_blank_tab()
   tab.add_touch_screen()
   tab.visit("/")
@@ -58,6 +62,7 @@ test "a pitcher oozes until the last thing that holds it lets go" {
 }
 
 test "Enter holds the button that has the focus" {
+  set_time_limit(120s)
   tab = open_game()
   tab.focus(first_button)
   tab.key_down("enter")
@@ -67,6 +72,7 @@ test "Enter holds the button that has the focus" {
 }
 
 test "a bud can't ooze, and nor can a browser's shortcut" {
+  set_time_limit(120s)
   tab = open_game()
   expect tab.is_disabled("Ooze pitcher 2")
   expect tab.texts(css(".ooze:disabled small")) == ["Opens at 2", "Opens at 6", "Opens at 12"]

@@ -6,6 +6,7 @@ with test_tabs
 fn clock(tab: BrowserTab) -> Text { tab.texts(role(:timer)).join("") }
 
 test "the plant plays by itself until the player starts, and then the day is new" {
+  set_time_limit(120s)
   tab = open_tab("/")
   tab.click("Mute")
   tab.reload()
@@ -18,6 +19,7 @@ test "the plant plays by itself until the player starts, and then the day is new
 }
 
 test "a pause stops the clock, and lets go of the nectar" {
+  set_time_limit(120s)
   tab = open_game()
   wait(2.5s)
   tab.key_down("1")
@@ -38,6 +40,7 @@ test "a pause stops the clock, and lets go of the nectar" {
 }
 
 test "Space doesn't press Pause, nor Carry on if it was already down" {
+  set_time_limit(120s)
   tab = open_game()
   tab.focus("Pause")
   tab.press("space")
@@ -52,6 +55,7 @@ test "Space doesn't press Pause, nor Carry on if it was already down" {
 }
 
 test "starting again throws away the day so far" {
+  set_time_limit(120s)
   tab = open_game()
   tab.key_down("1")
   wait(9.5s)
@@ -60,4 +64,11 @@ test "starting again throws away the day so far" {
   tab.click("Start again")
   expect tab.texts(css(".progress strong, .gauge strong")) == ["0", "15 drops"]
   expect clock(tab) == "Dusk in 2:45"
+}
+
+test "clicking and typing at random breaks nothing" {
+  set_time_limit(240s)
+  tab = open_game()
+  tab.set_frame_rate(4)
+  tab.run_random_steps(40)
 }

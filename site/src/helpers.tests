@@ -17,7 +17,8 @@ pub fn is_oozing(tab: BrowserTab) -> Bool { tab.count(css(".ooze[aria-pressed=tr
 pub fn play_by_the_dials(tab: BrowserTab, is_done: fn() -> Bool) {
   tab.set_frame_rate(4)
   var held = List<Text>()
-  while not is_done() {
+  for _ in 0..4 * 240 {
+    if is_done() { break }
     gold = tab.texts(css(".ooze.ready kbd"))
     for key in held.filter(key => not gold.has(key)) { tab.key_up(key) }
     for key in gold.filter(key => not held.has(key)) { tab.key_down(key) }
@@ -25,5 +26,6 @@ pub fn play_by_the_dials(tab: BrowserTab, is_done: fn() -> Bool) {
     wait(250ms)
   }
 
+  expect is_done()
   for key in held { tab.key_up(key) }
 }

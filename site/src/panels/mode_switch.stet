@@ -3,7 +3,12 @@ import ../saved
 
 pub view ModeSwitch() {
   <label class="mode-switch">
-    <input type="checkbox" role="switch" checked={saved.is_naturalist} on.change={saved.set_naturalist(checked)}/>
+    <input
+      type="checkbox"
+      role="switch"
+      checked={saved.is_naturalist}
+      on.change={saved.set_naturalist(checked)}
+    />
     "Naturalist mode: no rings, no gold"
   </label>
 }

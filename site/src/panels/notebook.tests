@@ -8,6 +8,7 @@ fn pip_remembers(tab: BrowserTab, site: Site) -> Text {
 }
 
 test "the notes give every shrew's delay, and know of no plant at first" {
+  set_time_limit(120s)
   tab = open_game()
   expect tab.texts(css(".notebook li p")) == [
     "Pip takes 7s", "Bunga takes 12s", "Kopi takes 9s", "Tupai takes 15s",
@@ -17,6 +18,7 @@ test "the notes give every shrew's delay, and know of no plant at first" {
 }
 
 test "the notes follow a shrew around" {
+  set_time_limit(120s)
   tab = open_game()
   for (pause, words) in [
     (0.5s, "Off to eat"),
@@ -30,6 +32,7 @@ test "the notes follow a shrew around" {
 }
 
 test "a shrew remembers a snub, once it has left" {
+  set_time_limit(120s)
   tab = open_game()
   wait(4.5s)
   expect pip_remembers(tab, :yours) == "You: never visited"
@@ -42,6 +45,7 @@ test "a shrew remembers a snub, once it has left" {
 }
 
 test "a shrew remembers a feast" {
+  set_time_limit(120s)
   tab = open_game()
   tab.set_frame_rate(20)
   tab.key_down("1")

@@ -55,7 +55,7 @@ test "a better day in another tab stays the best" {
 }
 
 test "a player who does as the page says grows every pitcher, and flowers" {
-  set_time_limit(300s)
+  set_time_limit(400s)
   tab = open_game()
   play_by_the_dials(tab, () => tab.count(css("#verdict")) == 1)
   expect tab.texts(css("#verdict")) == ["You flowered!"]

@@ -22,7 +22,12 @@ pub view TopBar() {
         <Icon name={icons.pause}/>
       </button>
     }
-    <button class="icon ghost" aria-label="Mute" aria-pressed={saved.is_muted} on.click={sound.toggle()}>
+    <button
+      class="icon ghost"
+      aria-label="Mute"
+      aria-pressed={saved.is_muted}
+      on.click={sound.toggle()}
+    >
       <Icon name={if saved.is_muted { icons.volume_x } else { icons.volume_2 }}/>
     </button>
   </header>

@@ -6,7 +6,12 @@ import ../rules/shrew { Shrew }
 
 pub view Dial(shrew: Shrew, now: Int) {
   hint = outlook.of(shrew, now)
-  <g class="dial" class.dial-ready={game.has_hints and hint == :ready} class.dial-empty={game.has_hints and hint == :empty}>
+
+  <g
+    class="dial"
+    class.dial-ready={game.has_hints and hint == :ready}
+    class.dial-empty={game.has_hints and hint == :empty}
+  >
     <circle class="dial-face" r="21"/>
     if game.has_hints { <Ring progress={outlook.progress(shrew, now)}/> }
     <text y="5">
@@ -17,5 +22,11 @@ pub view Dial(shrew: Shrew, now: Int) {
 
 view Ring(progress: F64) {
   <circle class="dial-track" r="17"/>
-  <circle class="dial-ring" r="17" pathLength="100" stroke-dasharray="{(100.0 * progress).round()} 100" transform="rotate(-90)"/>
+  <circle
+    class="dial-ring"
+    r="17"
+    pathLength="100"
+    stroke-dasharray="{(100.0 * progress).round()} 100"
+    transform="rotate(-90)"
+  />
 }
