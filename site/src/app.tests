@@ -59,3 +59,20 @@ test "the picture and every pitcher's button fit on the screen together" {
     expect box.y >= 0.0 and box.y + box.height <= F64(height) and box.x + box.width <= F64(width)
   }
 }
+
+test "the picture and the bars show a guest on the pitcher, its puddle and its payment" {
+  set_time_limit(120s)
+  tab = open_game()
+  tab.set_frame_rate(20)
+  puddle = css(".plant-yours .puddle")
+  expect tab.attribute(puddle, "transform") == "translate(-2 2) scale(0)"
+  tab.key_down("1")
+  wait(1s)
+  expect tab.attribute(puddle, "transform") == "translate(-2 2) scale(1)"
+  wait(8.15s)
+  expect tab.count(css(`.shrew.licking[transform="translate(300 528) scale(1 1)"]`)) == 1
+
+  // The reserve of 3000 has lost 6 at each of about 114 ticks, and 1 of 24 droppings is caught.
+  expect tab.attribute(css(".gauge .bar > div"), "style") == "width: 77%;"
+  expect tab.attribute(css(".progress .bar > div"), "style") == "width: 4%;"
+}
