@@ -70,8 +70,19 @@ pub fn Forest.is_over(self) -> Bool {
 pub fn Forest.step(edit self, held: [Int]) {
   claim @now == old @now + 1
 
-  // Nectar that has been licked up never comes back.
+  // A plant brews at its own rate, as far as there's room, whatever the shrews do.
+  claim every site: Site {
+    before = old @supply(site)
+    room = before.capacity - before.reserve
+    @supply(site).brewed == before.brewed + min(plant.brew_rate(site, old @earned(site)), room)
+  }
+
+  // Nectar that has been licked up never comes back, so a plant that's licked ends up with less.
   claim every i in 0..@supplies.size { @supplies[i].licked >= old @supplies[i].licked }
+  claim every site: Site {
+    (before, after) = (old @supply(site), @supply(site))
+    if after.licked > before.licked { after.left() < before.left() }
+  }
 
   earnings = Site.all.map(site => @earned(site))
   @now += 1

@@ -23,11 +23,18 @@ pub type Nectar {
   claim @brewed == @reserve + @lids.sum() + @licked
   claim @reserve <= @capacity and @lids.size == most_pitchers
   claim every puddle in @lids { puddle <= @lid_capacity }
+  // Nothing takes back a lick, or makes room for more nectar.
+  claim every method {
+    @licked >= old @licked and @capacity == old @capacity and @lid_capacity == old @lid_capacity
+  }
 
 pub fn Nectar.new(capacity: Amount, lid_capacity: Amount) -> Nectar {
   lids: List<Amount> = [0, 0, 0, 0]
   Nectar { capacity, lid_capacity, reserve: capacity, lids, brewed: capacity, licked: 0 }
 }
+
+// This is all that the plant still has to give.
+pub spec fn Nectar.left(self) -> Int { @reserve + @lids.sum() }
 
 // This is the only way that a plant gains nectar.
 pub fn Nectar.brew(edit self, amount: Amount) {

@@ -22,6 +22,9 @@ pub fn pitcher_count(site: Site, earned: Size) -> Int {
 }
 
 pub fn brew_rate(site: Site, earned: Size) -> Amount {
+  // Every plant brews, but none fast enough to keep a shrew licking for ever.
+  claim 0 < result < nectar.lick
+
   if site == :yours {
     growth.brew_rate(growth.pitcher_count(earned))
   } else {
@@ -31,7 +34,8 @@ pub fn brew_rate(site: Site, earned: Size) -> Amount {
 
 // Runs a plant for one tick. `held` has the pitchers whose buttons the player is holding.
 pub fn flow(edit supply: Nectar, site: Site, earned: Size, held: [Int]) {
-  claim supply.brewed <= old supply.brewed + brew_rate(site, earned)
+  spec room = old supply.capacity - old supply.reserve
+  claim supply.brewed == old supply.brewed + min(brew_rate(site, earned), room)
   claim supply.licked == old supply.licked
   claim if site == :yours and held.is_empty() { supply.lids == old supply.lids }
 
