@@ -1,6 +1,7 @@
 // The whole game, which is five plants and eight shrews, moved on a tick at a time.
 import random
 import ./cast { Name }
+import ./growth
 import ./nectar { Nectar }
 import ./places { Seat, Site }
 import ./plant
@@ -17,6 +18,18 @@ pub type Forest {
   claim every shrew in @shrews { is_on_time(shrew, @now) }
   // No two shrews ever share a pitcher.
   claim are_seated_apart(@shrews)
+  // No shrew ever sits on a bud.
+  claim every shrew in @shrews {
+    if shrew.doing.seat() is some(seat) { is_open(seat, caught(@shrews, seat.site)) }
+  }
+
+spec fn caught(shrews: [Shrew], site: Site) -> Int {
+  shrews.sum(shrew => shrew.gut.droppings.count(dropping => dropping.is_caught_by(site)))
+}
+
+spec fn is_open(seat: Seat, caught: Int) -> Bool {
+  if seat.site == :yours { caught >= growth.price(seat.pitcher) } else { seat.pitcher == 0 }
+}
 
 spec fn is_on_time(shrew: Shrew, now: Int) -> Bool {
   (meals, droppings) = (shrew.gut.meals, shrew.gut.droppings)
@@ -43,7 +56,11 @@ pub fn Forest.new(seed: Int) -> Forest {
 
 pub fn Forest.supply(self, site: Site) -> read Nectar { @supplies[Int(site)] }
 
-pub fn Forest.earned(self, site: Site) -> Size { @shrews.sum(shrew => shrew.paid_to(site)) }
+pub fn Forest.earned(self, site: Site) -> Size {
+  claim result == caught(@shrews, site)
+
+  @shrews.sum(shrew => shrew.paid_to(site))
+}
 
 // Returns the tick of each dropping that a plant has caught, in order.
 pub fn Forest.catch_times(self, site: Site) -> List<Int> {
@@ -84,18 +101,80 @@ pub fn Forest.step(edit self, held: [Int]) {
     if after.licked > before.licked { after.left() < before.left() }
   }
 
+  // A plant gains a dropping for each shrew that's sitting on it as its meal falls due.
+  claim every site: Site {
+    paying = (old @shrews).count(shrew => is_paying(shrew, site, @now))
+    caught(@shrews, site) == caught(old @shrews, site) + paying
+  }
+
+  // A shrew only takes a pitcher that was open before this tick.
+  claim every shrew in @shrews {
+    if shrew.doing.seat() is some(seat) { is_open(seat, caught(old @shrews, seat.site)) }
+  }
+
   earnings = Site.all.map(site => @earned(site))
   @now += 1
+  run_plants(edit @supplies, earnings, held)
+  take_turns(edit @shrews, edit @supplies, @now, earnings, edit @dice)
+}
+
+fn run_plants(edit supplies: [Nectar], earnings: [Size], held: [Int]) {
+  proved require earnings.size == Site.all.size and supplies.size == Site.all.size
+  claim every site: Site {
+    (before, after) = (old supplies[Int(site)], supplies[Int(site)])
+    room = before.capacity - before.reserve
+    after.brewed == before.brewed + min(plant.brew_rate(site, earnings[Int(site)]), room)
+      and after.licked == before.licked
+  }
+
   for site in Site.all {
-    plant.flow(edit @supplies[Int(site)], site, earnings[Int(site)], held)
+    plant.flow(edit supplies[Int(site)], site, earnings[Int(site)], held)
+  }
+}
+
+fn take_turns(
+  edit shrews: [Shrew],
+  edit supplies: [Nectar],
+  now: Int,
+  earnings: [Size],
+  edit dice: random.Rng,
+) {
+  proved require earnings.size == Site.all.size and supplies.size == Site.all.size
+  proved require are_seated_apart(shrews)
+  proved require every shrew in shrews { is_on_time(shrew, now - 1) }
+  proved require every shrew in shrews { is_on_open_seat(shrew, earnings) }
+  claim are_seated_apart(shrews)
+  claim every shrew in shrews { is_on_time(shrew, now) and is_on_open_seat(shrew, earnings) }
+  claim every site: Site {
+    caught(shrews, site)
+      == caught(old shrews, site) + (old shrews).count(shrew => is_paying(shrew, site, now))
   }
 
-  for index in 0..@shrews.size {
-    invariant are_seated_apart(@shrews)
-
-    vacancy = find_vacancy(@shrews, index, earnings)
-    take_turn(edit @shrews[index], edit @supplies, @now, vacancy, @dice.below(1_000_000_000))
+  claim every i in 0..supplies.size {
+    supplies[i].brewed == old supplies[i].brewed and supplies[i].licked >= old supplies[i].licked
   }
+
+  for index in 0..shrews.size {
+    invariant are_seated_apart(shrews)
+    invariant every shrew in shrews { is_on_open_seat(shrew, earnings) }
+    invariant every i in index..shrews.size { identical(shrews[i], old shrews[i]) }
+    invariant every site: Site {
+      caught(shrews, site)
+        == caught(old shrews, site)
+          + (old shrews)[..index].count(shrew => is_paying(shrew, site, now))
+    }
+
+    vacancy = find_vacancy(shrews, index, earnings)
+    take_turn(edit shrews[index], edit supplies, now, vacancy, dice.below(1_000_000_000))
+  }
+}
+
+spec fn is_on_open_seat(shrew: Shrew, earnings: [Size]) -> Bool {
+  if shrew.doing.seat() is some(seat) { is_open(seat, earnings[Int(seat.site)]) } else { true }
+}
+
+spec fn is_paying(shrew: Shrew, site: Site, now: Int) -> Bool {
+  shrew.gut.due_at() == now and shrew.doing.seat()?.site == site
 }
 
 // Returns the first free pitcher of the plant that this shrew is waiting at.
@@ -103,6 +182,8 @@ fn find_vacancy(shrews: [Shrew], index: Int, earnings: [Size]) -> Seat? {
   claim if result is some(seat) {
     every shrew in shrews { shrew.doing.seat() != seat }
   }
+
+  claim if result is some(seat) { is_open(seat, earnings[Int(seat.site)]) }
 
   :waiting(site, _) = shrews[index].doing else return none
   for pitcher in 0..plant.pitcher_count(site, earnings[Int(site)]) {
@@ -116,6 +197,11 @@ fn find_vacancy(shrews: [Shrew], index: Int, earnings: [Size]) -> Seat? {
 fn take_turn(edit shrew: Shrew, edit supplies: [Nectar], now: Int, vacancy: Seat?, roll: Size) {
   claim if is_on_time(old shrew, now - 1) { is_on_time(shrew, now) }
   claim if shrew.doing.seat() is some(seat) { old shrew.doing.seat() == seat or vacancy == seat }
+  claim every site: Site {
+    shrew.paid_to(site)
+      == old shrew.paid_to(site) + (if is_paying(old shrew, site, now) { 1 } else { 0 })
+  }
+
   claim every i in 0..supplies.size { supplies[i].licked >= old supplies[i].licked }
 
   shrew.digest(now)

@@ -23,6 +23,8 @@ pub type Nectar {
   claim @brewed == @reserve + @lids.sum() + @licked
   claim @reserve <= @capacity and @lids.size == most_pitchers
   claim every puddle in @lids { puddle <= @lid_capacity }
+  // Nectar goes only in whole licks.
+  claim @licked % lick == 0
   // Nothing takes back a lick, or makes room for more nectar.
   claim every method {
     @licked >= old @licked and @capacity == old @capacity and @lid_capacity == old @lid_capacity
