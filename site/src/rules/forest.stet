@@ -1,10 +1,9 @@
 // The whole game, which is five plants and eight shrews, moved on a tick at a time.
 import random
 import ./cast { Name }
-import ./growth
 import ./nectar { Nectar }
-import ./places { Seat, Site }
-import ./plant
+import ./places { Pitcher, Seat, Site }
+import ./plant { is_open, lid_after_flow }
 import ./shrew { Shrew }
 
 pub type Forest {
@@ -25,10 +24,6 @@ pub type Forest {
 
 spec fn caught(shrews: [Shrew], site: Site) -> Int {
   shrews.sum(shrew => shrew.gut.droppings.count(dropping => dropping.is_caught_by(site)))
-}
-
-spec fn is_open(seat: Seat, caught: Int) -> Bool {
-  if seat.site == :yours { caught >= growth.price(seat.pitcher) } else { seat.pitcher == 0 }
 }
 
 spec fn is_on_time(shrew: Shrew, now: Int) -> Bool {
@@ -101,6 +96,19 @@ pub fn Forest.step(edit self, held: [Int]) {
     if after.licked > before.licked { after.left() < before.left() }
   }
 
+  // A lid gains just what's oozed on it, and loses just a lick to the shrew that's sitting on it.
+  claim every seat: Seat {
+    filled = lid_after_flow(old @supply(seat.site), seat, old @earned(seat.site), held)
+    @supply(seat.site).lids[seat.pitcher] == after_licking(filled, is_taken(old @shrews, seat))
+  }
+
+  // Holding one pitcher never wets another, and nor does it wet a bud.
+  claim every pitcher: Pitcher {
+    if @supply(:yours).lids[pitcher] > old @supply(:yours).lids[pitcher] {
+      held.has(pitcher) and pitcher < old @pitcher_count(:yours)
+    }
+  }
+
   // A plant gains a dropping for each shrew that's sitting on it as its meal falls due.
   claim every site: Site {
     paying = (old @shrews).count(shrew => is_paying(shrew, site, @now))
@@ -125,6 +133,11 @@ fn run_plants(edit supplies: [Nectar], earnings: [Size], held: [Int]) {
     room = before.capacity - before.reserve
     after.brewed == before.brewed + min(plant.brew_rate(site, earnings[Int(site)]), room)
       and after.licked == before.licked
+  }
+
+  claim every seat: Seat {
+    (before, after) = (old supplies[Int(seat.site)], supplies[Int(seat.site)])
+    after.lids[seat.pitcher] == lid_after_flow(before, seat, earnings[Int(seat.site)], held)
   }
 
   for site in Site.all {
@@ -154,7 +167,16 @@ fn take_turns(
     supplies[i].brewed == old supplies[i].brewed and supplies[i].licked >= old supplies[i].licked
   }
 
+  claim every seat: Seat {
+    lid(supplies, seat) == after_licking(lid(old supplies, seat), is_taken(old shrews, seat))
+  }
+
   for index in 0..shrews.size {
+    invariant every seat: Seat {
+      lid(supplies, seat)
+        == after_licking(lid(old supplies, seat), is_taken((old shrews)[..index], seat))
+    }
+
     invariant are_seated_apart(shrews)
     invariant every shrew in shrews { is_on_open_seat(shrew, earnings) }
     invariant every i in index..shrews.size { identical(shrews[i], old shrews[i]) }
@@ -171,6 +193,16 @@ fn take_turns(
 
 spec fn is_on_open_seat(shrew: Shrew, earnings: [Size]) -> Bool {
   if shrew.doing.seat() is some(seat) { is_open(seat, earnings[Int(seat.site)]) } else { true }
+}
+
+spec fn is_taken(shrews: [Shrew], seat: Seat) -> Bool {
+  any shrew in shrews { shrew.doing.seat() == seat }
+}
+
+spec fn lid(supplies: [Nectar], seat: Seat) -> Int { supplies[Int(seat.site)].lids[seat.pitcher] }
+
+spec fn after_licking(puddle: Int, has_guest: Bool) -> Int {
+  if has_guest and puddle >= nectar.lick { puddle - nectar.lick } else { puddle }
 }
 
 spec fn is_paying(shrew: Shrew, site: Site, now: Int) -> Bool {
@@ -195,6 +227,11 @@ fn find_vacancy(shrews: [Shrew], index: Int, earnings: [Size]) -> Seat? {
 }
 
 fn take_turn(edit shrew: Shrew, edit supplies: [Nectar], now: Int, vacancy: Seat?, roll: Size) {
+  proved require supplies.size == Site.all.size
+  claim every seat: Seat {
+    lid(supplies, seat) == after_licking(lid(old supplies, seat), old shrew.doing.seat() == seat)
+  }
+
   claim if is_on_time(old shrew, now - 1) { is_on_time(shrew, now) }
   claim if shrew.doing.seat() is some(seat) { old shrew.doing.seat() == seat or vacancy == seat }
   claim every site: Site {

@@ -50,6 +50,7 @@ pub fn Nectar.brew(edit self, amount: Amount) {
 
 pub fn Nectar.ooze(edit self, pitcher: Pitcher) {
   claim @lids[pitcher] == min(old @lids[pitcher] + min(ooze_rate, old @reserve), @lid_capacity)
+  claim every other: Pitcher { other == pitcher or @lids[other] == old @lids[other] }
   claim @brewed == old @brewed and @licked == old @licked
 
   amount = min(min(ooze_rate, @reserve), @lid_capacity - @lids[pitcher])
@@ -68,6 +69,7 @@ pub fn Nectar.take_lick(edit self, pitcher: Pitcher) -> Bool {
     identical(self, old self)
   }
 
+  claim every other: Pitcher { other == pitcher or @lids[other] == old @lids[other] }
   claim @brewed == old @brewed and @reserve == old @reserve
 
   if not @is_wet(pitcher) { return false }
