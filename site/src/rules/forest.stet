@@ -1,10 +1,12 @@
 // The whole game, which is five plants and eight shrews, moved on a tick at a time.
 import random
 import ./cast { Name }
+import ./laws { after_licking, are_seated_apart, caught, is_on_time, is_paying, is_taken }
 import ./nectar { Nectar }
 import ./places { Pitcher, Seat, Site }
 import ./plant { is_open, lid_after_flow }
 import ./shrew { Shrew }
+import ./turns
 
 pub type Forest {
   pub readonly now: Int = 0,
@@ -21,24 +23,6 @@ pub type Forest {
   claim every shrew in @shrews {
     if shrew.doing.seat() is some(seat) { is_open(seat, caught(@shrews, seat.site)) }
   }
-
-spec fn caught(shrews: [Shrew], site: Site) -> Int {
-  shrews.sum(shrew => shrew.gut.droppings.count(dropping => dropping.is_caught_by(site)))
-}
-
-spec fn is_on_time(shrew: Shrew, now: Int) -> Bool {
-  (meals, droppings) = (shrew.gut.meals, shrew.gut.droppings)
-  is_overdue = meals.size > droppings.size and meals[meals.size - 1] + shrew.gut.delay <= now
-  not is_overdue and every dropping in droppings { dropping.at <= now }
-}
-
-spec fn are_seated_apart(shrews: [Shrew]) -> Bool {
-  every a in 0..shrews.size {
-    every b in 0..shrews.size {
-      a == b or shrews[a].doing.seat() is none or shrews[a].doing.seat() != shrews[b].doing.seat()
-    }
-  }
-}
 
 // The same seed and the same presses always give the same day.
 pub fn Forest.new(seed: Int) -> Forest {
@@ -122,127 +106,6 @@ pub fn Forest.step(edit self, held: [Int]) {
 
   earnings = Site.all.map(site => @earned(site))
   @now += 1
-  run_plants(edit @supplies, earnings, held)
-  take_turns(edit @shrews, edit @supplies, @now, earnings, edit @dice)
-}
-
-fn run_plants(edit supplies: [Nectar], earnings: [Size], held: [Int]) {
-  proved require earnings.size == Site.all.size and supplies.size == Site.all.size
-  claim every site: Site {
-    (before, after) = (old supplies[Int(site)], supplies[Int(site)])
-    room = before.capacity - before.reserve
-    after.brewed == before.brewed + min(plant.brew_rate(site, earnings[Int(site)]), room)
-      and after.licked == before.licked
-  }
-
-  claim every seat: Seat {
-    (before, after) = (old supplies[Int(seat.site)], supplies[Int(seat.site)])
-    after.lids[seat.pitcher] == lid_after_flow(before, seat, earnings[Int(seat.site)], held)
-  }
-
-  for site in Site.all {
-    plant.flow(edit supplies[Int(site)], site, earnings[Int(site)], held)
-  }
-}
-
-fn take_turns(
-  edit shrews: [Shrew],
-  edit supplies: [Nectar],
-  now: Int,
-  earnings: [Size],
-  edit dice: random.Rng,
-) {
-  proved require earnings.size == Site.all.size and supplies.size == Site.all.size
-  proved require are_seated_apart(shrews)
-  proved require every shrew in shrews { is_on_time(shrew, now - 1) }
-  proved require every shrew in shrews { is_on_open_seat(shrew, earnings) }
-  claim are_seated_apart(shrews)
-  claim every shrew in shrews { is_on_time(shrew, now) and is_on_open_seat(shrew, earnings) }
-  claim every site: Site {
-    caught(shrews, site)
-      == caught(old shrews, site) + (old shrews).count(shrew => is_paying(shrew, site, now))
-  }
-
-  claim every i in 0..supplies.size {
-    supplies[i].brewed == old supplies[i].brewed and supplies[i].licked >= old supplies[i].licked
-  }
-
-  claim every seat: Seat {
-    lid(supplies, seat) == after_licking(lid(old supplies, seat), is_taken(old shrews, seat))
-  }
-
-  for index in 0..shrews.size {
-    invariant every seat: Seat {
-      lid(supplies, seat)
-        == after_licking(lid(old supplies, seat), is_taken((old shrews)[..index], seat))
-    }
-
-    invariant are_seated_apart(shrews)
-    invariant every shrew in shrews { is_on_open_seat(shrew, earnings) }
-    invariant every i in index..shrews.size { identical(shrews[i], old shrews[i]) }
-    invariant every site: Site {
-      caught(shrews, site)
-        == caught(old shrews, site)
-          + (old shrews)[..index].count(shrew => is_paying(shrew, site, now))
-    }
-
-    vacancy = find_vacancy(shrews, index, earnings)
-    take_turn(edit shrews[index], edit supplies, now, vacancy, dice.below(1_000_000_000))
-  }
-}
-
-spec fn is_on_open_seat(shrew: Shrew, earnings: [Size]) -> Bool {
-  if shrew.doing.seat() is some(seat) { is_open(seat, earnings[Int(seat.site)]) } else { true }
-}
-
-spec fn is_taken(shrews: [Shrew], seat: Seat) -> Bool {
-  any shrew in shrews { shrew.doing.seat() == seat }
-}
-
-spec fn lid(supplies: [Nectar], seat: Seat) -> Int { supplies[Int(seat.site)].lids[seat.pitcher] }
-
-spec fn after_licking(puddle: Int, has_guest: Bool) -> Int {
-  if has_guest and puddle >= nectar.lick { puddle - nectar.lick } else { puddle }
-}
-
-spec fn is_paying(shrew: Shrew, site: Site, now: Int) -> Bool {
-  shrew.gut.due_at() == now and shrew.doing.seat()?.site == site
-}
-
-// Returns the first free pitcher of the plant that this shrew is waiting at.
-fn find_vacancy(shrews: [Shrew], index: Int, earnings: [Size]) -> Seat? {
-  claim if result is some(seat) {
-    every shrew in shrews { shrew.doing.seat() != seat }
-  }
-
-  claim if result is some(seat) { is_open(seat, earnings[Int(seat.site)]) }
-
-  :waiting(site, _) = shrews[index].doing else return none
-  for pitcher in 0..plant.pitcher_count(site, earnings[Int(site)]) {
-    seat = Seat { site, pitcher }
-    if shrews.all(shrew => shrew.doing.seat() != seat) { return seat }
-  }
-
-  none
-}
-
-fn take_turn(edit shrew: Shrew, edit supplies: [Nectar], now: Int, vacancy: Seat?, roll: Size) {
-  proved require supplies.size == Site.all.size
-  claim every seat: Seat {
-    lid(supplies, seat) == after_licking(lid(old supplies, seat), old shrew.doing.seat() == seat)
-  }
-
-  claim if is_on_time(old shrew, now - 1) { is_on_time(shrew, now) }
-  claim if shrew.doing.seat() is some(seat) { old shrew.doing.seat() == seat or vacancy == seat }
-  claim every site: Site {
-    shrew.paid_to(site)
-      == old shrew.paid_to(site) + (if is_paying(old shrew, site, now) { 1 } else { 0 })
-  }
-
-  claim every i in 0..supplies.size { supplies[i].licked >= old supplies[i].licked }
-
-  shrew.digest(now)
-  if shrew.doing.seat() is some(seat) { shrew.feed(edit supplies[Int(seat.site)]) }
-  if vacancy is some(seat) { shrew.sit(seat, now) }
-  shrew.move_on(now, roll)
+  turns.run_plants(edit @supplies, earnings, held)
+  turns.run_shrews(edit @shrews, edit @supplies, @now, earnings, edit @dice)
 }

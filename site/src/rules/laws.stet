@@ -1,0 +1,38 @@
+// The terms in which the rules of a whole tick are stated. Only claims use them.
+import ./nectar { Nectar }
+import ./places { Seat, Site }
+import ./shrew { Shrew }
+
+pub spec fn is_on_time(shrew: Shrew, now: Int) -> Bool {
+  (meals, droppings) = (shrew.gut.meals, shrew.gut.droppings)
+  is_overdue = meals.size > droppings.size and meals[meals.size - 1] + shrew.gut.delay <= now
+  not is_overdue and every dropping in droppings { dropping.at <= now }
+}
+
+pub spec fn is_paying(shrew: Shrew, site: Site, now: Int) -> Bool {
+  shrew.gut.due_at() == now and shrew.doing.seat()?.site == site
+}
+
+pub spec fn caught(shrews: [Shrew], site: Site) -> Int {
+  shrews.sum(shrew => shrew.gut.droppings.count(dropping => dropping.is_caught_by(site)))
+}
+
+pub spec fn are_seated_apart(shrews: [Shrew]) -> Bool {
+  every a in 0..shrews.size {
+    every b in 0..shrews.size {
+      a == b or shrews[a].doing.seat() is none or shrews[a].doing.seat() != shrews[b].doing.seat()
+    }
+  }
+}
+
+pub spec fn is_taken(shrews: [Shrew], seat: Seat) -> Bool {
+  any shrew in shrews { shrew.doing.seat() == seat }
+}
+
+pub spec fn lid(supplies: [Nectar], seat: Seat) -> Int {
+  supplies[Int(seat.site)].lids[seat.pitcher]
+}
+
+pub spec fn after_licking(puddle: Int, has_guest: Bool) -> Int {
+  if has_guest and puddle >= nectar.lick { puddle - nectar.lick } else { puddle }
+}

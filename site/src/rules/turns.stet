@@ -1,0 +1,115 @@
+// The two halves of a tick, in which each plant has a turn and then each shrew does. `supplies` and
+// `earnings` have an item for each plant. The claims here are the steps to those of `Forest.step`.
+import random
+import ./laws { after_licking, are_seated_apart, caught, is_on_time, is_paying, is_taken, lid }
+import ./nectar { Nectar }
+import ./places { Seat, Site }
+import ./plant { is_open, lid_after_flow }
+import ./shrew { Shrew }
+
+pub fn run_plants(edit supplies: [Nectar], earnings: [Size], held: [Int]) {
+  proved require earnings.size == Site.all.size and supplies.size == Site.all.size
+  claim every site: Site {
+    (before, after) = (old supplies[Int(site)], supplies[Int(site)])
+    room = before.capacity - before.reserve
+    after.brewed == before.brewed + min(plant.brew_rate(site, earnings[Int(site)]), room)
+      and after.licked == before.licked
+  }
+
+  claim every seat: Seat {
+    (before, after) = (old supplies[Int(seat.site)], supplies[Int(seat.site)])
+    after.lids[seat.pitcher] == lid_after_flow(before, seat, earnings[Int(seat.site)], held)
+  }
+
+  for site in Site.all {
+    plant.flow(edit supplies[Int(site)], site, earnings[Int(site)], held)
+  }
+}
+
+pub fn run_shrews(
+  edit shrews: [Shrew],
+  edit supplies: [Nectar],
+  now: Int,
+  earnings: [Size],
+  edit dice: random.Rng,
+) {
+  proved require earnings.size == Site.all.size and supplies.size == Site.all.size
+  proved require are_seated_apart(shrews)
+  proved require every shrew in shrews { is_on_time(shrew, now - 1) }
+  proved require every shrew in shrews { is_on_open_seat(shrew, earnings) }
+  claim are_seated_apart(shrews)
+  claim every shrew in shrews { is_on_time(shrew, now) and is_on_open_seat(shrew, earnings) }
+  claim every site: Site {
+    caught(shrews, site)
+      == caught(old shrews, site) + (old shrews).count(shrew => is_paying(shrew, site, now))
+  }
+
+  claim every i in 0..supplies.size {
+    supplies[i].brewed == old supplies[i].brewed and supplies[i].licked >= old supplies[i].licked
+  }
+
+  claim every seat: Seat {
+    lid(supplies, seat) == after_licking(lid(old supplies, seat), is_taken(old shrews, seat))
+  }
+
+  for index in 0..shrews.size {
+    invariant every seat: Seat {
+      lid(supplies, seat)
+        == after_licking(lid(old supplies, seat), is_taken((old shrews)[..index], seat))
+    }
+
+    invariant are_seated_apart(shrews)
+    invariant every shrew in shrews { is_on_open_seat(shrew, earnings) }
+    invariant every i in index..shrews.size { identical(shrews[i], old shrews[i]) }
+    invariant every site: Site {
+      caught(shrews, site)
+        == caught(old shrews, site)
+          + (old shrews)[..index].count(shrew => is_paying(shrew, site, now))
+    }
+
+    vacancy = find_vacancy(shrews, index, earnings)
+    take_turn(edit shrews[index], edit supplies, now, vacancy, dice.below(1_000_000_000))
+  }
+}
+
+spec fn is_on_open_seat(shrew: Shrew, earnings: [Size]) -> Bool {
+  if shrew.doing.seat() is some(seat) { is_open(seat, earnings[Int(seat.site)]) } else { true }
+}
+
+// Returns the first free pitcher of the plant that this shrew is waiting at.
+fn find_vacancy(shrews: [Shrew], index: Int, earnings: [Size]) -> Seat? {
+  claim if result is some(seat) {
+    every shrew in shrews { shrew.doing.seat() != seat }
+  }
+
+  claim if result is some(seat) { is_open(seat, earnings[Int(seat.site)]) }
+
+  :waiting(site, _) = shrews[index].doing else return none
+  for pitcher in 0..plant.pitcher_count(site, earnings[Int(site)]) {
+    seat = Seat { site, pitcher }
+    if shrews.all(shrew => shrew.doing.seat() != seat) { return seat }
+  }
+
+  none
+}
+
+fn take_turn(edit shrew: Shrew, edit supplies: [Nectar], now: Int, vacancy: Seat?, roll: Size) {
+  proved require supplies.size == Site.all.size
+  claim every seat: Seat {
+    lid(supplies, seat) == after_licking(lid(old supplies, seat), old shrew.doing.seat() == seat)
+  }
+
+  claim if is_on_time(old shrew, now - 1) { is_on_time(shrew, now) }
+  claim if shrew.doing.seat() is some(seat) { old shrew.doing.seat() == seat or vacancy == seat }
+  claim every site: Site {
+    shrew.paid_to(site)
+      == old shrew.paid_to(site) + (if is_paying(old shrew, site, now) { 1 } else { 0 })
+  }
+
+  claim every i in 0..supplies.size { supplies[i].licked >= old supplies[i].licked }
+
+  shrew.digest(now)
+  if shrew.doing.seat() is some(seat) { shrew.feed(edit supplies[Int(seat.site)]) }
+  if vacancy is some(seat) { shrew.sit(seat, now) }
+  shrew.move_on(now, roll)
+}
