@@ -1,7 +1,7 @@
 // The whole game, which is five plants and eight shrews, moved on a tick at a time.
 import random
 import ./cast { Name }
-import ./laws { after_licking, are_seated_apart, caught, is_on_time, is_paying, is_taken }
+import ./laws { after_licking, are_seated_apart, caught, credited, is_on_time, is_paying, is_taken }
 import ./nectar { Nectar }
 import ./places { Pitcher, Seat, Site }
 import ./plant { is_open, lid_after_flow }
@@ -19,6 +19,8 @@ pub type Forest {
   claim every shrew in @shrews { is_on_time(shrew, @now) }
   // No two shrews ever share a pitcher.
   claim are_seated_apart(@shrews)
+  // Every lick that a plant has lost is credited to a shrew's visit there, and no other is.
+  claim every site: Site { @supplies[Int(site)].licked == credited(@shrews, site) }
   // No shrew ever sits on a bud.
   claim every shrew in @shrews {
     if shrew.doing.seat() is some(seat) { is_open(seat, caught(@shrews, seat.site)) }

@@ -36,3 +36,8 @@ pub spec fn lid(supplies: [Nectar], seat: Seat) -> Int {
 pub spec fn after_licking(puddle: Int, has_guest: Bool) -> Int {
   if has_guest and puddle >= nectar.lick { puddle - nectar.lick } else { puddle }
 }
+
+// This is all the nectar that the shrews think they have had from a plant.
+pub spec fn credited(shrews: [Shrew], site: Site) -> Int {
+  shrews.sum(shrew => shrew.licks_at(site)) * nectar.lick
+}

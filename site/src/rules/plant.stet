@@ -38,6 +38,10 @@ pub spec fn is_open(seat: Seat, caught: Int) -> Bool {
 
 // This is what's on a lid once its plant has had its turn, from what the plant had `before`.
 pub spec fn lid_after_flow(before: Nectar, seat: Seat, caught: Size, held: [Int]) -> Int {
+  claim if seat.site == :yours and not (held.has(seat.pitcher) and is_open(seat, caught)) {
+    result == before.lids[seat.pitcher]
+  }
+
   spare = spare_for(seat.pitcher, before, seat.site, caught, held)
   before.lids[seat.pitcher] + min(thirst(before, seat, caught, held), spare)
 }

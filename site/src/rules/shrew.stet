@@ -57,8 +57,18 @@ pub type Shrew {
 
 pub fn Shrew.new(name: Name) -> Shrew { Shrew { name, gut: Gut(name.delay()) } }
 
+pub spec fn Shrew.is_waiting_at(self, site: Site) -> Bool {
+  @doing is :waiting(here, _) and here == site
+}
+
 pub fn Shrew.paid_to(self, site: Site) -> Size {
   @gut.droppings.count(dropping => dropping.is_caught_by(site))
+}
+
+// This counts all its licks at that plant, with those of the visit that it's on.
+pub spec fn Shrew.licks_at(self, site: Site) -> Int {
+  so_far = if @doing is :seated(visit) and visit.seat.site == site { visit.licks } else { 0 }
+  so_far + @visits.sum(past => if past.seat.site == site { past.licks } else { 0 })
 }
 
 // A visit lasts for one tick for each lick and each dry sniff.

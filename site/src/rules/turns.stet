@@ -1,7 +1,9 @@
 // The two halves of a tick, in which each plant has a turn and then each shrew does. `supplies` and
 // `earnings` have an item for each plant. The claims here are the steps to those of `Forest.step`.
 import random
-import ./laws { after_licking, are_seated_apart, caught, is_on_time, is_paying, is_taken, lid }
+import ./laws {
+  after_licking, are_seated_apart, caught, credited, is_on_time, is_paying, is_taken, lid,
+}
 import ./nectar { Nectar }
 import ./places { Seat, Site }
 import ./plant { is_open, lid_after_flow }
@@ -52,7 +54,17 @@ pub fn run_shrews(
     lid(supplies, seat) == after_licking(lid(old supplies, seat), is_taken(old shrews, seat))
   }
 
+  claim every site: Site {
+    supplies[Int(site)].licked - old supplies[Int(site)].licked
+      == credited(shrews, site) - credited(old shrews, site)
+  }
+
   for index in 0..shrews.size {
+    invariant every site: Site {
+      supplies[Int(site)].licked - old supplies[Int(site)].licked
+        == credited(shrews, site) - credited(old shrews, site)
+    }
+
     invariant every seat: Seat {
       lid(supplies, seat)
         == after_licking(lid(old supplies, seat), is_taken((old shrews)[..index], seat))
@@ -82,7 +94,9 @@ fn find_vacancy(shrews: [Shrew], index: Int, earnings: [Size]) -> Seat? {
     every shrew in shrews { shrew.doing.seat() != seat }
   }
 
-  claim if result is some(seat) { is_open(seat, earnings[Int(seat.site)]) }
+  claim if result is some(seat) {
+    is_open(seat, earnings[Int(seat.site)]) and shrews[index].is_waiting_at(seat.site)
+  }
 
   :waiting(site, _) = shrews[index].doing else return none
   for pitcher in 0..plant.pitcher_count(site, earnings[Int(site)]) {
@@ -95,6 +109,12 @@ fn find_vacancy(shrews: [Shrew], index: Int, earnings: [Size]) -> Seat? {
 
 fn take_turn(edit shrew: Shrew, edit supplies: [Nectar], now: Int, vacancy: Seat?, roll: Size) {
   proved require supplies.size == Site.all.size
+  proved require if vacancy is some(seat) { shrew.is_waiting_at(seat.site) }
+  claim every site: Site {
+    supplies[Int(site)].licked - old supplies[Int(site)].licked
+      == (shrew.licks_at(site) - old shrew.licks_at(site)) * nectar.lick
+  }
+
   claim every seat: Seat {
     lid(supplies, seat) == after_licking(lid(old supplies, seat), old shrew.doing.seat() == seat)
   }
