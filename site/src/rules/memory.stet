@@ -61,9 +61,41 @@ pub fn Memory.tickets(self, from: Place, site: Site) -> Int {
   if from == :plant(site) { 0 } else { appeal(@recall(site), distance(from, :plant(site))) }
 }
 
+// Whichever shrews and plants are compared, a better memory or a shorter way never has fewer
+// tickets. So nothing else counts, and a plant that hasn't been tried is as good as `hope`.
+pub proof fn only_memory_and_distance_count(
+  memory: Memory,
+  from: Place,
+  site: Site,
+  other: Memory,
+  other_from: Place,
+  other_site: Site,
+) {
+  require from != :plant(site)
+  require (memory.recall(site) else hope) >= (other.recall(other_site) else hope)
+  require distance(from, :plant(site)) <= distance(other_from, :plant(other_site))
+  claim memory.tickets(from, site) >= other.tickets(other_from, other_site)
+}
+
+// Even from the far side of the clearing, two more licks are worth a ticket.
+pub proof fn generosity_helps(fonder: Memory, cooler: Memory, from: Place, site: Site) {
+  require from != :plant(site)
+  require (fonder.recall(site) else hope) >= (cooler.recall(site) else hope) + 2
+  claim fonder.tickets(from, site) > cooler.tickets(from, site)
+}
+
+// The tickets are numbered from 0, plant by plant.
+spec fn Memory.first_ticket(self, from: Place, site: Site) -> Int {
+  Site.all[..Int(site)].sum(earlier => @tickets(from, earlier))
+}
+
 // Draws the next stop. `roll` should be random, and much larger than the number of tickets.
 pub fn Memory.choose(self, from: Place, roll: Size) -> Site {
   claim from != :plant(result)
+
+  // The roll picks a ticket, and the plant that holds it wins.
+  spec drawn = roll % Site.all.sum(site => @tickets(from, site))
+  claim 0 <= drawn - @first_ticket(from, result) < @tickets(from, result)
 
   var ticket = roll % Site.all.sum(site => @tickets(from, site))
   for site in Site.all {
