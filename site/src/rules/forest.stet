@@ -1,7 +1,7 @@
 // The whole game, which is five plants and eight shrews, moved on a tick at a time.
 import random
 import ./cast { Name }
-import ./laws { after_licking, are_seated_apart, caught, credited, is_on_time, is_paying, is_taken }
+import ./laws
 import ./nectar { Nectar }
 import ./places { Pitcher, Seat, Site }
 import ./plant { is_open, lid_after_flow }
@@ -16,14 +16,16 @@ pub type Forest {
 }
   claim @supplies.size == Site.all.size
   // No dropping is ever late, or early.
-  claim every shrew in @shrews { is_on_time(shrew, @now) }
+  claim every shrew in @shrews { laws.is_on_time(shrew, @now) }
   // No two shrews ever share a pitcher.
-  claim are_seated_apart(@shrews)
+  claim laws.are_seated_apart(@shrews)
   // Every lick that a plant has lost is credited to a shrew's visit there, and no other is.
-  claim every site: Site { @supplies[Int(site)].licked == credited(@shrews, site) }
+  claim every site: Site { @supplies[Int(site)].licked == laws.credited(@shrews, site) }
+  // A guest whose patience has run out has always left.
+  claim every shrew in @shrews { laws.has_patience_left(shrew) }
   // No shrew ever sits on a bud.
   claim every shrew in @shrews {
-    if shrew.doing.seat() is some(seat) { is_open(seat, caught(@shrews, seat.site)) }
+    if shrew.doing.seat() is some(seat) { is_open(seat, laws.caught(@shrews, seat.site)) }
   }
 
 // The same seed and the same presses always give the same day.
@@ -38,7 +40,7 @@ pub fn Forest.new(seed: Int) -> Forest {
 pub fn Forest.supply(self, site: Site) -> read Nectar { @supplies[Int(site)] }
 
 pub fn Forest.earned(self, site: Site) -> Size {
-  claim result == caught(@shrews, site)
+  claim result == laws.caught(@shrews, site)
 
   @shrews.sum(shrew => shrew.paid_to(site))
 }
@@ -85,7 +87,8 @@ pub fn Forest.step(edit self, held: [Int]) {
   // A lid gains just what's oozed on it, and loses just a lick to the shrew that's sitting on it.
   claim every seat: Seat {
     filled = lid_after_flow(old @supply(seat.site), seat, old @earned(seat.site), held)
-    @supply(seat.site).lids[seat.pitcher] == after_licking(filled, is_taken(old @shrews, seat))
+    @supply(seat.site).lids[seat.pitcher]
+      == laws.after_licking(filled, laws.is_taken(old @shrews, seat))
   }
 
   // Holding one pitcher never wets another, and nor does it wet a bud.
@@ -95,15 +98,22 @@ pub fn Forest.step(edit self, held: [Int]) {
     }
   }
 
+  // A guest stays, or leaves with its visit on record, by what's on its own lid.
+  claim every i, before in old @shrews {
+    is_wet = before.doing.seat() is some(seat)
+      and lid_after_flow(old @supply(seat.site), seat, old @earned(seat.site), held) >= nectar.lick
+    laws.keeps_its_visits(before, @shrews[i], is_wet)
+  }
+
   // A plant gains a dropping for each shrew that's sitting on it as its meal falls due.
   claim every site: Site {
-    paying = (old @shrews).count(shrew => is_paying(shrew, site, @now))
-    caught(@shrews, site) == caught(old @shrews, site) + paying
+    paying = (old @shrews).count(shrew => laws.is_paying(shrew, site, @now))
+    laws.caught(@shrews, site) == laws.caught(old @shrews, site) + paying
   }
 
   // A shrew only takes a pitcher that was open before this tick.
   claim every shrew in @shrews {
-    if shrew.doing.seat() is some(seat) { is_open(seat, caught(old @shrews, seat.site)) }
+    if shrew.doing.seat() is some(seat) { is_open(seat, laws.caught(old @shrews, seat.site)) }
   }
 
   earnings = Site.all.map(site => @earned(site))

@@ -54,6 +54,16 @@ pub type Shrew {
   claim every site: Site {
     (@memory.recall(site) is not none) == @visits.any(visit => visit.seat.site == site)
   }
+  // What it expects of a plant comes from the licks of its own visits there, and nothing else.
+  claim every site: Site { @memory.recall(site) == impression(@visits, site) }
+
+spec fn impression(visits: [Visit], site: Site) -> Int? {
+  latest = visits.last() else return none
+  earlier = impression(visits[..visits.size - 1], site)
+  if latest.seat.site != site { return earlier }
+  (expected, given) = (earlier else memory.hope, min(latest.licks, memory.greatest_reward))
+  if given > expected { (expected + given) / 2 } else { (3 * expected + given) / 4 }
+}
 
 pub fn Shrew.new(name: Name) -> Shrew { Shrew { name, gut: Gut(name.delay()) } }
 

@@ -1,9 +1,7 @@
 // The two halves of a tick, in which each plant has a turn and then each shrew does. `supplies` and
 // `earnings` have an item for each plant. The claims here are the steps to those of `Forest.step`.
 import random
-import ./laws {
-  after_licking, are_seated_apart, caught, credited, is_on_time, is_paying, is_taken, lid,
-}
+import ./laws
 import ./nectar { Nectar }
 import ./places { Seat, Site }
 import ./plant { is_open, lid_after_flow }
@@ -36,14 +34,19 @@ pub fn run_shrews(
   edit dice: random.Rng,
 ) {
   proved require earnings.size == Site.all.size and supplies.size == Site.all.size
-  proved require are_seated_apart(shrews)
-  proved require every shrew in shrews { is_on_time(shrew, now - 1) }
+  proved require laws.are_seated_apart(shrews)
+  proved require every shrew in shrews { laws.has_patience_left(shrew) }
+  proved require every shrew in shrews { laws.is_on_time(shrew, now - 1) }
   proved require every shrew in shrews { is_on_open_seat(shrew, earnings) }
-  claim are_seated_apart(shrews)
-  claim every shrew in shrews { is_on_time(shrew, now) and is_on_open_seat(shrew, earnings) }
+  claim laws.are_seated_apart(shrews)
+  claim every shrew in shrews {
+    laws.is_on_time(shrew, now) and is_on_open_seat(shrew, earnings)
+  }
+
   claim every site: Site {
-    caught(shrews, site)
-      == caught(old shrews, site) + (old shrews).count(shrew => is_paying(shrew, site, now))
+    laws.caught(shrews, site)
+      == laws.caught(old shrews, site)
+        + (old shrews).count(shrew => laws.is_paying(shrew, site, now))
   }
 
   claim every i in 0..supplies.size {
@@ -51,32 +54,45 @@ pub fn run_shrews(
   }
 
   claim every seat: Seat {
-    lid(supplies, seat) == after_licking(lid(old supplies, seat), is_taken(old shrews, seat))
+    laws.lid(supplies, seat)
+      == laws.after_licking(laws.lid(old supplies, seat), laws.is_taken(old shrews, seat))
   }
 
   claim every site: Site {
     supplies[Int(site)].licked - old supplies[Int(site)].licked
-      == credited(shrews, site) - credited(old shrews, site)
+      == laws.credited(shrews, site) - laws.credited(old shrews, site)
+  }
+
+  claim every shrew in shrews { laws.has_patience_left(shrew) }
+  claim every i, before in old shrews {
+    laws.keeps_its_visits(before, shrews[i], laws.has_wet_lid(before, old supplies))
   }
 
   for index in 0..shrews.size {
+    invariant every shrew in shrews { laws.has_patience_left(shrew) }
+    invariant every i in 0..index {
+      laws.keeps_its_visits(old shrews[i], shrews[i], laws.has_wet_lid(old shrews[i], old supplies))
+    }
+
     invariant every site: Site {
       supplies[Int(site)].licked - old supplies[Int(site)].licked
-        == credited(shrews, site) - credited(old shrews, site)
+        == laws.credited(shrews, site) - laws.credited(old shrews, site)
     }
 
     invariant every seat: Seat {
-      lid(supplies, seat)
-        == after_licking(lid(old supplies, seat), is_taken((old shrews)[..index], seat))
+      laws.lid(supplies, seat) == laws.after_licking(
+        laws.lid(old supplies, seat),
+        laws.is_taken((old shrews)[..index], seat),
+      )
     }
 
-    invariant are_seated_apart(shrews)
+    invariant laws.are_seated_apart(shrews)
     invariant every shrew in shrews { is_on_open_seat(shrew, earnings) }
     invariant every i in index..shrews.size { identical(shrews[i], old shrews[i]) }
     invariant every site: Site {
-      caught(shrews, site)
-        == caught(old shrews, site)
-          + (old shrews)[..index].count(shrew => is_paying(shrew, site, now))
+      laws.caught(shrews, site)
+        == laws.caught(old shrews, site)
+          + (old shrews)[..index].count(shrew => laws.is_paying(shrew, site, now))
     }
 
     vacancy = find_vacancy(shrews, index, earnings)
@@ -110,20 +126,24 @@ fn find_vacancy(shrews: [Shrew], index: Int, earnings: [Size]) -> Seat? {
 fn take_turn(edit shrew: Shrew, edit supplies: [Nectar], now: Int, vacancy: Seat?, roll: Size) {
   proved require supplies.size == Site.all.size
   proved require if vacancy is some(seat) { shrew.is_waiting_at(seat.site) }
+  proved require laws.has_patience_left(shrew)
+  claim laws.has_patience_left(shrew)
+  claim laws.keeps_its_visits(old shrew, shrew, laws.has_wet_lid(old shrew, old supplies))
   claim every site: Site {
     supplies[Int(site)].licked - old supplies[Int(site)].licked
       == (shrew.licks_at(site) - old shrew.licks_at(site)) * nectar.lick
   }
 
   claim every seat: Seat {
-    lid(supplies, seat) == after_licking(lid(old supplies, seat), old shrew.doing.seat() == seat)
+    laws.lid(supplies, seat)
+      == laws.after_licking(laws.lid(old supplies, seat), old shrew.doing.seat() == seat)
   }
 
-  claim if is_on_time(old shrew, now - 1) { is_on_time(shrew, now) }
+  claim if laws.is_on_time(old shrew, now - 1) { laws.is_on_time(shrew, now) }
   claim if shrew.doing.seat() is some(seat) { old shrew.doing.seat() == seat or vacancy == seat }
   claim every site: Site {
     shrew.paid_to(site)
-      == old shrew.paid_to(site) + (if is_paying(old shrew, site, now) { 1 } else { 0 })
+      == old shrew.paid_to(site) + (if laws.is_paying(old shrew, site, now) { 1 } else { 0 })
   }
 
   claim every i in 0..supplies.size { supplies[i].licked >= old supplies[i].licked }
