@@ -1,6 +1,6 @@
 // The whole game, which is five plants and eight shrews, moved on a tick at a time.
-import random
 import ./cast { Name }
+import ./dice { Dice }
 import ./laws
 import ./nectar { Nectar }
 import ./places { Pitcher, Seat, Site }
@@ -12,7 +12,7 @@ pub type Forest {
   pub readonly now: Int = 0,
   pub readonly shrews: List<Shrew>,
   supplies: List<Nectar>,
-  dice: random.Rng,
+  dice: Dice,
 }
   claim @supplies.size == Site.all.size
   // No dropping is ever late, or early.
@@ -33,7 +33,7 @@ pub fn Forest.new(seed: Int) -> Forest {
   Forest {
     shrews: Name.all.map(name => Shrew(name)),
     supplies: Site.all.map(site => plant.first_supply(site)),
-    dice: random.new(seed),
+    dice: Dice(seed),
   }
 }
 
@@ -105,6 +105,12 @@ pub fn Forest.step(edit self, held: [Int]) {
     laws.keeps_its_visits(before, @shrews[i], is_wet)
   }
 
+  // A shrew goes where its own memory and its own roll say, and no plant has a hand in the roll.
+  claim identical(@dice, (old @dice).thrown(@shrews.size))
+  claim every i, before in old @shrews {
+    laws.goes_its_own_way(before, @shrews[i], @now, @dice.rolls[i])
+  }
+
   // A plant gains a dropping for each shrew that's sitting on it as its meal falls due.
   claim every site: Site {
     paying = (old @shrews).count(shrew => laws.is_paying(shrew, site, @now))
@@ -118,6 +124,7 @@ pub fn Forest.step(edit self, held: [Int]) {
 
   earnings = Site.all.map(site => @earned(site))
   @now += 1
+  @dice = @dice.thrown(@shrews.size)
   turns.run_plants(edit @supplies, earnings, held)
-  turns.run_shrews(edit @shrews, edit @supplies, @now, earnings, edit @dice)
+  turns.run_shrews(edit @shrews, edit @supplies, @now, earnings, @dice.rolls)
 }

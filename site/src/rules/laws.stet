@@ -1,7 +1,9 @@
 // The terms in which the rules of a whole tick are stated. Only claims use them.
 import ./nectar { Nectar }
-import ./places { Seat, Site }
-import ./shrew { Shrew, Visit, patience }
+import ./places { Place, Seat, Site, distance, nearest_bush }
+import ./shrew { Shrew, Visit, longest_wait, meal_time, patience }
+import ./ticks
+import ./trip { speed }
 
 pub spec fn is_on_time(shrew: Shrew, now: Int) -> Bool {
   (meals, droppings) = (shrew.gut.meals, shrew.gut.droppings)
@@ -77,4 +79,48 @@ pub spec fn has_patience_left(shrew: Shrew) -> Bool {
 
 pub spec fn has_wet_lid(shrew: Shrew, supplies: [Nectar]) -> Bool {
   shrew.doing.seat() is some(seat) and lid(supplies, seat) >= nectar.lick
+}
+
+// This is what a shrew does next. No plant's state comes into it, and just two things are left
+// open: whether a shrew that has arrived finds a seat, and whether a guest stays.
+pub spec fn goes_its_own_way(before: Shrew, after: Shrew, now: Int, roll: Size) -> Bool {
+  carries_on = after.doing == before.doing
+  match before.doing {
+    :asleep if now < before.name.wakes_at() => carries_on
+    :asleep => has_set_off(after, :nest, now, roll)
+    :running(trip) if now < trip.ends_at => carries_on
+    :running(trip) => has_arrived(after, trip.to, now)
+    :eating(_, since) if now < since + meal_time => carries_on
+    :eating(bush, _) => has_set_off(after, :bush(bush), now, roll)
+    :waiting(site, _) if after.doing is :seated(visit) =>
+      visit.seat.site == site and visit.since == now and visit.licks == 0 and visit.dry_ticks == 0
+    :waiting(_, since) if now < since + longest_wait => carries_on
+    :waiting(site, _) => has_set_off(after, :plant(site), now, roll)
+    :seated(visit) =>
+      after.doing.seat() == visit.seat or has_set_off(after, :plant(visit.seat.site), now, roll)
+    :home => carries_on
+  }
+}
+
+spec fn has_set_off(shrew: Shrew, from: Place, now: Int, roll: Size) -> Bool {
+  :running(trip) = shrew.doing else return false
+  is_right_way = match trip.to {
+    :plant(site) => not shrew.gut.is_empty() and site == shrew.memory.choose(from, roll)
+    :bush(bush) => shrew.gut.is_empty() and now < ticks.dusk and bush == nearest_bush(from)
+    :nest => shrew.gut.is_empty() and now >= ticks.dusk
+  }
+
+  is_right_way
+    and trip.from == from
+    and trip.starts_at == now
+    and trip.ends_at == now + 1 + distance(from, trip.to) / speed
+}
+
+spec fn has_arrived(shrew: Shrew, place: Place, now: Int) -> Bool {
+  match shrew.doing {
+    :waiting(site, since) => place == :plant(site) and since == now
+    :eating(bush, since) => place == :bush(bush) and since == now
+    :home => place == :nest
+    else => false
+  }
 }

@@ -14,7 +14,7 @@ pub const patience = 28
 // A shrew waits this long at a plant whose pitchers are all taken.
 pub const longest_wait = 30
 
-const meal_time = 20
+pub const meal_time = 20
 
 pub data Visit { seat: Seat, since: Int, licks: Size = 0, dry_ticks: Size = 0 }
 

@@ -2,7 +2,7 @@
 import ./places { Place, Point, Seat, distance }
 
 // This is in units of the map at each tick.
-const speed = 8
+pub const speed = 8
 
 // `seat` is the pitcher that the shrew jumped down from, if it was on one.
 pub data Trip { from: Place, to: Place, seat: Seat?, starts_at: Int, ends_at: Int }

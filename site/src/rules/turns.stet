@@ -1,9 +1,8 @@
 // The two halves of a tick, in which each plant has a turn and then each shrew does. `supplies` and
 // `earnings` have an item for each plant. The claims here are the steps to those of `Forest.step`.
-import random
 import ./laws
 import ./nectar { Nectar }
-import ./places { Seat, Site }
+import ./places { Pitcher, Seat, Site }
 import ./plant { is_open, lid_after_flow }
 import ./shrew { Shrew }
 
@@ -21,6 +20,12 @@ pub fn run_plants(edit supplies: [Nectar], earnings: [Size], held: [Int]) {
     after.lids[seat.pitcher] == lid_after_flow(before, seat, earnings[Int(seat.site)], held)
   }
 
+  claim every pitcher: Pitcher {
+    if supplies[Int(Site.yours)].lids[pitcher] > old supplies[Int(Site.yours)].lids[pitcher] {
+      held.has(pitcher) and pitcher < plant.pitcher_count(:yours, earnings[Int(Site.yours)])
+    }
+  }
+
   for site in Site.all {
     plant.flow(edit supplies[Int(site)], site, earnings[Int(site)], held)
   }
@@ -31,9 +36,10 @@ pub fn run_shrews(
   edit supplies: [Nectar],
   now: Int,
   earnings: [Size],
-  edit dice: random.Rng,
+  rolls: [Size],
 ) {
   proved require earnings.size == Site.all.size and supplies.size == Site.all.size
+  proved require rolls.size == shrews.size
   proved require laws.are_seated_apart(shrews)
   proved require every shrew in shrews { laws.has_patience_left(shrew) }
   proved require every shrew in shrews { laws.is_on_time(shrew, now - 1) }
@@ -68,7 +74,17 @@ pub fn run_shrews(
     laws.keeps_its_visits(before, shrews[i], laws.has_wet_lid(before, old supplies))
   }
 
+  claim every pitcher: Pitcher {
+    supplies[Int(Site.yours)].lids[pitcher] <= old supplies[Int(Site.yours)].lids[pitcher]
+  }
+
+  claim every i, before in old shrews { laws.goes_its_own_way(before, shrews[i], now, rolls[i]) }
+
   for index in 0..shrews.size {
+    invariant every i in 0..index {
+      laws.goes_its_own_way(old shrews[i], shrews[i], now, rolls[i])
+    }
+
     invariant every shrew in shrews { laws.has_patience_left(shrew) }
     invariant every i in 0..index {
       laws.keeps_its_visits(old shrews[i], shrews[i], laws.has_wet_lid(old shrews[i], old supplies))
@@ -96,7 +112,7 @@ pub fn run_shrews(
     }
 
     vacancy = find_vacancy(shrews, index, earnings)
-    take_turn(edit shrews[index], edit supplies, now, vacancy, dice.below(1_000_000_000))
+    take_turn(edit shrews[index], edit supplies, now, vacancy, rolls[index])
   }
 }
 
@@ -128,6 +144,7 @@ fn take_turn(edit shrew: Shrew, edit supplies: [Nectar], now: Int, vacancy: Seat
   proved require if vacancy is some(seat) { shrew.is_waiting_at(seat.site) }
   proved require laws.has_patience_left(shrew)
   claim laws.has_patience_left(shrew)
+  claim laws.goes_its_own_way(old shrew, shrew, now, roll)
   claim laws.keeps_its_visits(old shrew, shrew, laws.has_wet_lid(old shrew, old supplies))
   claim every site: Site {
     supplies[Int(site)].licked - old supplies[Int(site)].licked
