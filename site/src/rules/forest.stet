@@ -15,6 +15,8 @@ pub type Forest {
   dice: Dice,
 }
   claim @supplies.size == Site.all.size
+  // Each shrew is always there, as itself, and so with its own delay.
+  claim @shrews.size == Name.all.size and every i, shrew in @shrews { shrew.name == Name.all[i] }
   // No dropping is ever late, or early.
   claim every shrew in @shrews { laws.is_on_time(shrew, @now) }
   // No two shrews ever share a pitcher.
@@ -109,6 +111,20 @@ pub fn Forest.step(edit self, held: [Int]) {
   claim identical(@dice, (old @dice).thrown(@shrews.size))
   claim every i, before in old @shrews {
     laws.goes_its_own_way(before, @shrews[i], @now, @dice.rolls[i])
+  }
+
+  // Every meal is counted, and no meal or dropping is ever made up, changed or lost.
+  claim every i, before in old @shrews { laws.keeps_its_meals(before, @shrews[i], @now) }
+
+  // A shrew that has arrived is never left without a seat while an open pitcher stands empty.
+  claim every i, before in old @shrews {
+    every seat: Seat {
+      if before.is_waiting_at(seat.site) and is_open(seat, laws.caught(old @shrews, seat.site)) {
+        @shrews[i].doing is :seated(_)
+          or laws.is_taken(old @shrews, seat)
+          or laws.is_taken(@shrews, seat)
+      }
+    }
   }
 
   // A plant gains a dropping for each shrew that's sitting on it as its meal falls due.

@@ -11,6 +11,16 @@ pub spec fn is_on_time(shrew: Shrew, now: Int) -> Bool {
   not is_overdue and every dropping in droppings { dropping.at <= now }
 }
 
+// A shrew has one more meal just as it finishes a berry, and one more dropping just as that's due.
+pub spec fn keeps_its_meals(before: Shrew, after: Shrew, now: Int) -> Bool {
+  (was, gut) = (before.gut, after.gut)
+  has_eaten = before.doing is :eating(_, _) and after.doing is not :eating(_, _)
+  after.name == before.name
+    and gut.meals == (if has_eaten { was.meals + [now] } else { was.meals })
+    and gut.droppings.size == was.droppings.size + (if was.due_at() == now { 1 } else { 0 })
+    and gut.droppings[..was.droppings.size] == was.droppings
+}
+
 pub spec fn is_paying(shrew: Shrew, site: Site, now: Int) -> Bool {
   shrew.gut.due_at() == now and shrew.doing.seat()?.site == site
 }

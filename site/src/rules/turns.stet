@@ -80,7 +80,29 @@ pub fn run_shrews(
 
   claim every i, before in old shrews { laws.goes_its_own_way(before, shrews[i], now, rolls[i]) }
 
+  claim every i, before in old shrews { laws.keeps_its_meals(before, shrews[i], now) }
+  claim every i, before in old shrews {
+    every seat: Seat {
+      if before.is_waiting_at(seat.site) and is_open(seat, earnings[Int(seat.site)]) {
+        shrews[i].doing is :seated(_)
+          or laws.is_taken(old shrews, seat)
+          or laws.is_taken(shrews, seat)
+      }
+    }
+  }
+
   for index in 0..shrews.size {
+    invariant every i in 0..index { laws.keeps_its_meals(old shrews[i], shrews[i], now) }
+    invariant every i in 0..index {
+      every seat: Seat {
+        if (old shrews[i]).is_waiting_at(seat.site) and is_open(seat, earnings[Int(seat.site)]) {
+          shrews[i].doing is :seated(_)
+            or laws.is_taken(old shrews, seat)
+            or laws.is_taken(shrews[..index], seat)
+        }
+      }
+    }
+
     invariant every i in 0..index {
       laws.goes_its_own_way(old shrews[i], shrews[i], now, rolls[i])
     }
@@ -130,6 +152,14 @@ fn find_vacancy(shrews: [Shrew], index: Int, earnings: [Size]) -> Seat? {
     is_open(seat, earnings[Int(seat.site)]) and shrews[index].is_waiting_at(seat.site)
   }
 
+  claim if result is none {
+    every seat: Seat {
+      if shrews[index].is_waiting_at(seat.site) and is_open(seat, earnings[Int(seat.site)]) {
+        laws.is_taken(shrews, seat)
+      }
+    }
+  }
+
   :waiting(site, _) = shrews[index].doing else return none
   for pitcher in 0..plant.pitcher_count(site, earnings[Int(site)]) {
     seat = Seat { site, pitcher }
@@ -144,6 +174,8 @@ fn take_turn(edit shrew: Shrew, edit supplies: [Nectar], now: Int, vacancy: Seat
   proved require if vacancy is some(seat) { shrew.is_waiting_at(seat.site) }
   proved require laws.has_patience_left(shrew)
   claim laws.has_patience_left(shrew)
+  claim laws.keeps_its_meals(old shrew, shrew, now)
+  claim if vacancy is some(seat) { shrew.doing.seat() == seat }
   claim laws.goes_its_own_way(old shrew, shrew, now, roll)
   claim laws.keeps_its_visits(old shrew, shrew, laws.has_wet_lid(old shrew, old supplies))
   claim every site: Site {
