@@ -1,8 +1,7 @@
 // Which of the ooze buttons are being held, by keys, fingers or the mouse.
 import ./rules/forest { Forest }
-import ./rules/places { Pitcher, Seat }
-
-pub type Target = one(Pitcher) | every_guest
+import ./rules/places { Pitcher }
+import ./rules/targets { Target }
 
 // Each key and each finger lets go by itself, so two of them can hold the same pitcher.
 type Grip = by_key(code: Text) | by_pointer(id: Int)
@@ -35,17 +34,4 @@ pub fn target_of(event: KeyEvent) -> Target? {
   :one(try Pitcher.of(digit - 1))
 }
 
-pub fn held_pitchers(forest: Forest) -> List<Int> {
-  @grips.values().flat_map(target => pitchers_of(target, forest))
-}
-
-// With no guests, Space wets the first pitcher, which is where the next shrew will sit.
-fn pitchers_of(target: Target, forest: Forest) -> List<Int> {
-  if target is :one(pitcher) { return [pitcher] }
-  var taken = List<Int>()
-  for pitcher in 0..places.most_pitchers {
-    if forest.guest(Seat { site: :yours, pitcher }) is not none { taken.push(pitcher) }
-  }
-
-  if taken.is_empty() { [0] } else { taken }
-}
+pub fn held_pitchers(forest: Forest) -> List<Int> { targets.pitchers(@grips.values(), forest) }

@@ -29,6 +29,8 @@ pub type Forest {
   claim every shrew in @shrews {
     if shrew.doing.seat() is some(seat) { is_open(seat, laws.caught(@shrews, seat.site)) }
   }
+  // Nothing in a forest changes between one tick and the next.
+  claim every method { @now == old @now + 1 or identical(self, old self) }
 
 // The same seed and the same presses always give the same day.
 pub fn Forest.new(seed: Int) -> Forest {
@@ -56,6 +58,12 @@ pub fn Forest.catch_times(self, site: Site) -> List<Int> {
 pub fn Forest.pitcher_count(self, site: Site) -> Int { plant.pitcher_count(site, @earned(site)) }
 
 pub fn Forest.guest(self, seat: Seat) -> read Shrew? {
+  claim if result is some(shrew) {
+    shrew.doing.seat() == seat and @shrews.has(shrew)
+  } else {
+    not laws.is_taken(@shrews, seat)
+  }
+
   @shrews.first_where(shrew => shrew.doing.seat() == seat)
 }
 
