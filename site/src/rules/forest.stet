@@ -68,6 +68,8 @@ pub fn Forest.guest(self, seat: Seat) -> read Shrew? {
 }
 
 pub fn Forest.is_over(self) -> Bool {
+  claim result == every shrew in @shrews { shrew.doing == :home }
+
   // The day never ends with a dropping still owed.
   claim if result {
     every shrew in @shrews { shrew.gut.droppings.size == shrew.gut.meals.size }

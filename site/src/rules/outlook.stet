@@ -9,6 +9,11 @@ pub const worth_waiting = 5 * ticks.per_second
 pub type Outlook = empty | early | ready
 
 pub fn of(shrew: Shrew, now: Int) -> Outlook {
+  // A dial turns gold just five seconds before the meal drops.
+  claim (result == :empty) == shrew.gut.is_empty()
+  claim (result == :ready)
+    == (shrew.gut.due_at() is some(due) and due - now <= 5 * ticks.per_second)
+
   left = shrew.gut.time_left(now) else return :empty
   if left <= worth_waiting { :ready } else { :early }
 }

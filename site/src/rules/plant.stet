@@ -17,6 +17,9 @@ pub fn first_supply(site: Site) -> Nectar {
 
 pub fn pitcher_count(site: Site, earned: Size) -> Int {
   claim 1 <= result <= most_pitchers
+  claim every pitcher: Pitcher {
+    (pitcher < result) == is_open(Seat { site, pitcher }, earned)
+  }
 
   if site == :yours { growth.pitcher_count(earned) } else { 1 }
 }
@@ -31,6 +34,13 @@ pub fn brew_rate(site: Site, earned: Size) -> Amount {
     rival_brew_rate(site)
   }
 }
+
+pub proof fn each_pitcher_brews_faster(less: Size, more: Size) {
+  require pitcher_count(:yours, less) < pitcher_count(:yours, more)
+  claim brew_rate(:yours, less) < brew_rate(:yours, more)
+}
+
+expect [0, 2, 6, 12].map(earned => brew_rate(:yours, earned)) == [4, 5, 6, 8]
 
 pub spec fn is_open(seat: Seat, caught: Int) -> Bool {
   if seat.site == :yours { caught >= growth.price(seat.pitcher) } else { seat.pitcher == 0 }
