@@ -1,6 +1,7 @@
 import ./growth
 import ./nectar
 import ./players { Style, play_day }
+import ./ticks
 
 fn eight_days(style: Style) -> List<Forest> { List.filled_by(8, seed => play_day(seed, style)) }
 
@@ -49,6 +50,94 @@ test "nectar on your lid changes nothing for a shrew until one has sat there" (s
     wet.step([0])
     expect dry.shrews == wet.shrews
   }
+}
+
+// Runs on with these pitchers held, and with none, until a shrew sits on the player's plant.
+fn expect_unnoticed(forest: Forest, held: [Int]) {
+  var dry = copy forest, wet = copy forest
+  while not has_guest(dry) and not dry.is_over() {
+    dry.step([])
+    wet.step(held)
+    expect dry.shrews == wet.shrews
+  }
+}
+
+fn has_guest(forest: Forest) -> Bool {
+  forest.shrews.any(shrew => shrew.doing.seat()?.site == :yours)
+}
+
+test "nectar on any of your lids goes unnoticed between guests, all day" {
+  held = each([0], [1], [2], [3])
+  var forest = Forest(5), gaps_when_grown = 0
+  while not forest.is_over() {
+    had_guest = has_guest(forest)
+    forest.step(players.presses(forest, :frugal))
+    if had_guest and not has_guest(forest) {
+      expect_unnoticed(forest, held)
+      if forest.pitcher_count(:yours) == 4 { gaps_when_grown += 1 }
+    }
+  }
+
+  expect gaps_when_grown >= 5
+}
+
+test "on a grown plant, each pitcher wets its own lid and no other" {
+  var forest = Forest(5)
+  while forest.pitcher_count(:yours) < 4 { forest.step(players.presses(forest, :frugal)) }
+  while has_guest(forest) or forest.supply(:yours).reserve < nectar.drop { forest.step([]) }
+
+  pitcher = each(0..4)
+  var expected = copy forest.supply(:yours).lids
+  expected[pitcher] += 14
+  forest.step([pitcher])
+  expect forest.supply(:yours).lids == expected
+}
+
+test "a pitcher opens at the very dropping that pays for it" {
+  var forest = Forest(5), opened_at = List<Int>()
+  while not forest.is_over() {
+    before = forest.pitcher_count(:yours)
+    forest.step(players.presses(forest, :frugal))
+    if forest.pitcher_count(:yours) > before { opened_at.push(forest.earned(:yours)) }
+    for pitcher in forest.pitcher_count(:yours)..4 {
+      expect forest.guest(Seat { site: :yours, pitcher }) is none
+    }
+  }
+
+  expect opened_at == [2, 6, 12]
+}
+
+// A player keeps to one habit for a while, and may hold any buttons at all.
+type Habit = plays(Style) | holds(List<Int>)
+type Habits = List<Habit> where 1 <= it.size <= 12
+
+test "whatever is pressed, every shrew eats and the day ends" (seed: Int, habits: Habits) {
+  set_time_limit(120s)
+  var forest = Forest(seed)
+  while not forest.is_over() {
+    expect forest.now < 5 * 60 * ticks.per_second
+    match habits[forest.now / (15 * ticks.per_second) % habits.size] {
+      :plays(style) => forest.step(players.presses(forest, style))
+      :holds(held) => forest.step(held)
+    }
+  }
+
+  expect forest.now > ticks.dusk and forest.shrews.all(shrew => shrew.gut.meals.size >= 2)
+}
+
+test "the fastest brewer can't keep its last guest for ever" {
+  var forest = Forest(5)
+  while forest.now < 130 * ticks.per_second { forest.step(players.presses(forest, :frugal)) }
+  while forest.now < ticks.dusk or not has_guest(forest) { forest.step([]) }
+  expect forest.pitcher_count(:yours) == 4 and forest.supply(:yours).reserve == 15 * nectar.drop
+
+  // A full reserve lasts for 75 seconds, if it loses 10 and gains 8 at each tick.
+  while not forest.is_over() {
+    expect forest.now < ticks.dusk + 120 * ticks.per_second
+    forest.step([0])
+  }
+
+  expect forest.now > ticks.dusk + 70 * ticks.per_second
 }
 
 test "a pitcher that hasn't grown can't ooze" {
