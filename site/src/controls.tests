@@ -94,3 +94,44 @@ test "a number key feeds one pitcher, and Space feeds those that have guests" {
   tab.key_down("space")
   expect tab.texts(oozing) == tab.texts(css(".ooze:has(.dial) kbd")) and tab.count(oozing) == 2
 }
+
+// Returns the width of the puddle on each of the player's lids, from 0.0 to 1.0.
+fn puddles(tab: BrowserTab) -> List<F64> {
+  List.filled_by(4, pitcher => {
+    puddle = css(".plant-yours > g:nth-last-child({4 - pitcher}) .puddle")
+    transform = tab.attribute(puddle, "transform") else panic("a puddle has a transform")
+    scale = transform.strip_prefix("translate(-2 2) scale(")?.strip_suffix(")")?.to_float()
+    scale else panic("a puddle has a scale")
+  })
+}
+
+test "on a grown plant, each key, button and pitcher oozes on its own lid and no other" {
+  set_time_limit(400s)
+  tab = open_game()
+  oozing = css(".ooze[aria-pressed=true] kbd")
+  play_by_the_dials(tab, () => tab.count(css(".ooze:not(:disabled)")) == 4)
+  wait(5s)
+
+  for pitcher in 0..4 {
+    number = "{pitcher + 1}"
+    before = puddles(tab)
+    tab.key_down(number)
+    wait(1.5s)
+    after = puddles(tab)
+    expect tab.texts(oozing) == [number] and before[pitcher] < 0.9 < after[pitcher]
+    for other in 0..4 { expect other == pitcher or after[other] <= before[other] }
+    tab.key_up(number)
+
+    tab.focus("Ooze pitcher {number}")
+    tab.key_down("enter")
+    expect tab.texts(oozing) == [number]
+    tab.key_up("enter")
+
+    for target in ["Ooze pitcher {number}", css(`.handle[x="` + "{238 + 132 * pitcher}" + `"]`)] {
+      tab.hover(target)
+      tab.pointer_down()
+      expect tab.texts(oozing) == [number]
+      tab.pointer_up()
+    }
+  }
+}

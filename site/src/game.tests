@@ -18,6 +18,35 @@ test "the plant plays by itself until the player starts, and then the day is new
   expect becomes_true(9s, () => tab.count(css(".ooze.ready")) == 1)
 }
 
+test "the demonstration starts over at nightfall, and sets no record" {
+  set_time_limit(240s)
+  tab = open_tab("/")
+  tab.set_frame_rate(4)
+  morning = tab.count(css(".wasted"))
+  wait(100s)
+  expect tab.count(css(".wasted")) > morning + 10
+  expect becomes_true(60s, () => tab.count(css(".wasted")) == morning)
+  expect tab.is_visible("Open for the day") and tab.stored(:local, "records") is none
+}
+
+test "a dropping takes the same time at any frame rate" {
+  set_time_limit(120s)
+  tab = open_game()
+  tab.set_frame_rate(each(7, 30, 144))
+  wait(8.9s)
+  expect tab.count(css(".wasted, .catch")) == 0
+  wait(0.35s)
+  expect tab.count(css(".wasted, .catch")) == 1
+}
+
+test "the forest moves on by only a quarter of a second after a stall" {
+  set_time_limit(120s)
+  tab = open_game()
+  tab.set_frame_rate(1)
+  wait(18.5s)
+  expect clock(tab) == "Dusk in 2:41"
+}
+
 test "a pause stops the clock, and lets go of the nectar" {
   set_time_limit(120s)
   tab = open_game()
