@@ -126,21 +126,19 @@ pub fn Forest.step(edit self, held: [Int]) {
   // Every meal is counted, and no meal or dropping is ever made up, changed or lost.
   claim every i, before in old @shrews { laws.keeps_its_meals(before, @shrews[i], @now) }
 
-  // A shrew that has arrived is never left without a seat while an open pitcher stands empty.
-  claim every i, before in old @shrews {
-    every seat: Seat {
-      if before.is_waiting_at(seat.site) and is_open(seat, laws.caught(old @shrews, seat.site)) {
-        @shrews[i].doing is :seated(_)
-          or laws.is_taken(old @shrews, seat)
-          or laws.is_taken(@shrews, seat)
-      }
-    }
-  }
-
   // A plant gains a dropping for each shrew that's sitting on it as its meal falls due.
   claim every site: Site {
     paying = (old @shrews).count(shrew => laws.is_paying(shrew, site, @now))
     laws.caught(@shrews, site) == laws.caught(old @shrews, site) + paying
+  }
+
+  // A shrew that has arrived takes the first pitcher that's free.
+  claim every i in 0..@shrews.size {
+    every seat: Seat {
+      if is_open(seat, laws.caught(old @shrews, seat.site)) {
+        laws.is_not_kept_from(seat, i, old @shrews, @shrews)
+      }
+    }
   }
 
   // A shrew only takes a pitcher that was open before this tick.

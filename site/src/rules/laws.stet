@@ -41,6 +41,14 @@ pub spec fn is_taken(shrews: [Shrew], seat: Seat) -> Bool {
   any shrew in shrews { shrew.doing.seat() == seat }
 }
 
+// A shrew that was waiting for this seat has taken it or an earlier one, unless another shrew had
+// it.
+pub spec fn is_not_kept_from(seat: Seat, index: Int, before: [Shrew], after: [Shrew]) -> Bool {
+  if not (before.get(index) is some(shrew) and shrew.is_waiting_at(seat.site)) { return true }
+  has_sat = after.get(index)?.doing.seat() is some(own) and own.pitcher <= seat.pitcher
+  has_sat or is_taken(before, seat) or is_taken(after, seat)
+}
+
 pub spec fn lid(supplies: [Nectar], seat: Seat) -> Int {
   supplies[Int(seat.site)].lids[seat.pitcher]
 }

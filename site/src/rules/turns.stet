@@ -44,24 +44,34 @@ pub fn run_shrews(
   proved require every shrew in shrews { laws.has_patience_left(shrew) }
   proved require every shrew in shrews { laws.is_on_time(shrew, now - 1) }
   proved require every shrew in shrews { is_on_open_seat(shrew, earnings) }
+
+  // These are about the seats.
   claim laws.are_seated_apart(shrews)
   claim every shrew in shrews {
-    laws.is_on_time(shrew, now) and is_on_open_seat(shrew, earnings)
+    is_on_open_seat(shrew, earnings) and laws.has_patience_left(shrew)
+  }
+
+  claim every i in 0..shrews.size {
+    every seat: Seat {
+      if is_open(seat, earnings[Int(seat.site)]) {
+        laws.is_not_kept_from(seat, i, old shrews, shrews)
+      }
+    }
+  }
+
+  // These are about each shrew's own doings, and its droppings.
+  claim every i, before in old shrews {
+    has_had_turn(before, shrews[i], laws.has_wet_lid(before, old supplies), now, rolls[i])
   }
 
   claim every site: Site {
-    laws.caught(shrews, site)
-      == laws.caught(old shrews, site)
-        + (old shrews).count(shrew => laws.is_paying(shrew, site, now))
+    paying = (old shrews).count(shrew => laws.is_paying(shrew, site, now))
+    laws.caught(shrews, site) == laws.caught(old shrews, site) + paying
   }
 
+  // These are about the nectar.
   claim every i in 0..supplies.size {
     supplies[i].brewed == old supplies[i].brewed and supplies[i].licked >= old supplies[i].licked
-  }
-
-  claim every seat: Seat {
-    laws.lid(supplies, seat)
-      == laws.after_licking(laws.lid(old supplies, seat), laws.is_taken(old shrews, seat))
   }
 
   claim every site: Site {
@@ -69,47 +79,38 @@ pub fn run_shrews(
       == laws.credited(shrews, site) - laws.credited(old shrews, site)
   }
 
-  claim every shrew in shrews { laws.has_patience_left(shrew) }
-  claim every i, before in old shrews {
-    laws.keeps_its_visits(before, shrews[i], laws.has_wet_lid(before, old supplies))
+  claim every seat: Seat {
+    laws.lid(supplies, seat)
+      == laws.after_licking(laws.lid(old supplies, seat), laws.is_taken(old shrews, seat))
   }
 
   claim every pitcher: Pitcher {
     supplies[Int(Site.yours)].lids[pitcher] <= old supplies[Int(Site.yours)].lids[pitcher]
   }
 
-  claim every i, before in old shrews { laws.goes_its_own_way(before, shrews[i], now, rolls[i]) }
-
-  claim every i, before in old shrews { laws.keeps_its_meals(before, shrews[i], now) }
-  claim every i, before in old shrews {
-    every seat: Seat {
-      if before.is_waiting_at(seat.site) and is_open(seat, earnings[Int(seat.site)]) {
-        shrews[i].doing is :seated(_)
-          or laws.is_taken(old shrews, seat)
-          or laws.is_taken(shrews, seat)
-      }
-    }
-  }
-
   for index in 0..shrews.size {
-    invariant every i in 0..index { laws.keeps_its_meals(old shrews[i], shrews[i], now) }
+    invariant every i in index..shrews.size { identical(shrews[i], old shrews[i]) }
+    invariant laws.are_seated_apart(shrews)
+    invariant every shrew in shrews {
+      is_on_open_seat(shrew, earnings) and laws.has_patience_left(shrew)
+    }
+
     invariant every i in 0..index {
       every seat: Seat {
-        if (old shrews[i]).is_waiting_at(seat.site) and is_open(seat, earnings[Int(seat.site)]) {
-          shrews[i].doing is :seated(_)
-            or laws.is_taken(old shrews, seat)
-            or laws.is_taken(shrews[..index], seat)
+        if is_open(seat, earnings[Int(seat.site)]) {
+          laws.is_not_kept_from(seat, i, old shrews, shrews[..index])
         }
       }
     }
 
     invariant every i in 0..index {
-      laws.goes_its_own_way(old shrews[i], shrews[i], now, rolls[i])
+      before = old shrews[i]
+      has_had_turn(before, shrews[i], laws.has_wet_lid(before, old supplies), now, rolls[i])
     }
 
-    invariant every shrew in shrews { laws.has_patience_left(shrew) }
-    invariant every i in 0..index {
-      laws.keeps_its_visits(old shrews[i], shrews[i], laws.has_wet_lid(old shrews[i], old supplies))
+    invariant every site: Site {
+      paying = (old shrews)[..index].count(shrew => laws.is_paying(shrew, site, now))
+      laws.caught(shrews, site) == laws.caught(old shrews, site) + paying
     }
 
     invariant every site: Site {
@@ -118,24 +119,25 @@ pub fn run_shrews(
     }
 
     invariant every seat: Seat {
-      laws.lid(supplies, seat) == laws.after_licking(
-        laws.lid(old supplies, seat),
-        laws.is_taken((old shrews)[..index], seat),
-      )
+      has_guest = laws.is_taken((old shrews)[..index], seat)
+      laws.lid(supplies, seat) == laws.after_licking(laws.lid(old supplies, seat), has_guest)
     }
 
-    invariant laws.are_seated_apart(shrews)
-    invariant every shrew in shrews { is_on_open_seat(shrew, earnings) }
-    invariant every i in index..shrews.size { identical(shrews[i], old shrews[i]) }
-    invariant every site: Site {
-      laws.caught(shrews, site)
-        == laws.caught(old shrews, site)
-          + (old shrews)[..index].count(shrew => laws.is_paying(shrew, site, now))
+    // This follows from the one above, but the proof is far quicker with it.
+    invariant every pitcher: Pitcher {
+      supplies[Int(Site.yours)].lids[pitcher] <= old supplies[Int(Site.yours)].lids[pitcher]
     }
 
     vacancy = find_vacancy(shrews, index, earnings)
     take_turn(edit shrews[index], edit supplies, now, vacancy, rolls[index])
   }
+}
+
+spec fn has_had_turn(before: Shrew, after: Shrew, is_wet: Bool, now: Int, roll: Size) -> Bool {
+  laws.is_on_time(after, now)
+    and laws.keeps_its_meals(before, after, now)
+    and laws.keeps_its_visits(before, after, is_wet)
+    and laws.goes_its_own_way(before, after, now, roll)
 }
 
 spec fn is_on_open_seat(shrew: Shrew, earnings: [Size]) -> Bool {
@@ -152,11 +154,9 @@ fn find_vacancy(shrews: [Shrew], index: Int, earnings: [Size]) -> Seat? {
     is_open(seat, earnings[Int(seat.site)]) and shrews[index].is_waiting_at(seat.site)
   }
 
-  claim if result is none {
-    every seat: Seat {
-      if shrews[index].is_waiting_at(seat.site) and is_open(seat, earnings[Int(seat.site)]) {
-        laws.is_taken(shrews, seat)
-      }
+  claim every seat: Seat {
+    if shrews[index].is_waiting_at(seat.site) and is_open(seat, earnings[Int(seat.site)]) {
+      laws.is_taken(shrews, seat) or (result is some(first) and first.pitcher <= seat.pitcher)
     }
   }
 
@@ -174,8 +174,8 @@ fn take_turn(edit shrew: Shrew, edit supplies: [Nectar], now: Int, vacancy: Seat
   proved require if vacancy is some(seat) { shrew.is_waiting_at(seat.site) }
   proved require laws.has_patience_left(shrew)
   claim laws.has_patience_left(shrew)
-  claim laws.keeps_its_meals(old shrew, shrew, now)
   claim if vacancy is some(seat) { shrew.doing.seat() == seat }
+  claim laws.keeps_its_meals(old shrew, shrew, now)
   claim laws.goes_its_own_way(old shrew, shrew, now, roll)
   claim laws.keeps_its_visits(old shrew, shrew, laws.has_wet_lid(old shrew, old supplies))
   claim every site: Site {
