@@ -29,3 +29,13 @@ test "only a plant that spends is told that it's out of nectar" {
   expect not advice_in_day(:idle).any(((advice, _)) => advice == :out_of_nectar)
   expect advice_in_day(:idle).any(((advice, _)) => advice == :dusk)
 }
+
+test "nobody eats after the coach has said that nobody will" {
+  var forest = Forest(5)
+  while of(forest) != :dusk and not forest.is_over() { forest.step([]) }
+  expect not forest.is_over()
+
+  meals = forest.shrews.map(shrew => shrew.gut.meals.size)
+  while not forest.is_over() { forest.step([]) }
+  expect forest.shrews.map(shrew => shrew.gut.meals.size) == meals
+}
