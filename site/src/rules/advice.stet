@@ -19,10 +19,23 @@ pub type Advice =
   | dusk
 
 pub fn of(forest: Forest, has_hints: Bool = true) -> Advice? {
+  // What the player is told about the shrews is true.
+  claim if result == :dusk { forest.has_had_last_meal() }
+  claim if result is some(:hold(name)) { has_guest(forest, name, true) }
+  claim if result is some(:let_go(name)) { has_guest(forest, name, false) }
+
   if news(forest) is some(advice) { return advice }
   if forest.supply(:yours).reserve < nectar.drop { return :out_of_nectar }
   if forest.now >= ticks.dusk { return :dusk }
   if has_hints and forest.pitcher_count(:yours) == 1 { lesson(forest) } else { none }
+}
+
+spec fn has_guest(forest: Forest, name: Name, is_ready: Bool) -> Bool {
+  any shrew in forest.shrews {
+    shrew.name == name
+      and shrew.doing.seat()?.site == :yours
+      and (outlook.of(shrew, forest.now) == :ready) == is_ready
+  }
 }
 
 fn news(forest: Forest) -> Advice? {

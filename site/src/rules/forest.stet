@@ -6,6 +6,7 @@ import ./nectar { Nectar }
 import ./places { Pitcher, Seat, Site }
 import ./plant { is_open, lid_after_flow }
 import ./shrew { Shrew }
+import ./ticks
 import ./turns
 
 pub type Forest {
@@ -67,6 +68,11 @@ pub fn Forest.guest(self, seat: Seat) -> read Shrew? {
   @shrews.first_where(shrew => shrew.doing.seat() == seat)
 }
 
+// No shrew sets off for a berry after dusk, but one that's already on its way still has it.
+pub fn Forest.has_had_last_meal(self) -> Bool {
+  @now >= ticks.dusk and @shrews.all(shrew => not shrew.doing.leads_to_a_meal())
+}
+
 pub fn Forest.is_over(self) -> Bool {
   claim result == every shrew in @shrews { shrew.doing == :home }
 
@@ -125,6 +131,12 @@ pub fn Forest.step(edit self, held: [Int]) {
 
   // Every meal is counted, and no meal or dropping is ever made up, changed or lost.
   claim every i, before in old @shrews { laws.keeps_its_meals(before, @shrews[i], @now) }
+
+  // Once the last meal is over, nobody ever eats again.
+  claim if old @has_had_last_meal() {
+    @has_had_last_meal()
+      and every i, before in old @shrews { @shrews[i].gut.meals == before.gut.meals }
+  }
 
   // A plant gains a dropping for each shrew that's sitting on it as its meal falls due.
   claim every site: Site {

@@ -38,6 +38,14 @@ fn Activity.is_touring(self) -> Bool {
   }
 }
 
+pub fn Activity.leads_to_a_meal(self) -> Bool {
+  match self {
+    :running(trip) => trip.to is :bush(_)
+    :eating(_, _) => true
+    else => false
+  }
+}
+
 // `visits` and `trips` have those that are over.
 pub type Shrew {
   pub readonly name: Name,
