@@ -26,7 +26,7 @@ pub fn of(forest: Forest, has_hints: Bool = true) -> Advice? {
 
   if news(forest) is some(advice) { return advice }
   if forest.supply(:yours).reserve < nectar.drop { return :out_of_nectar }
-  if forest.now >= ticks.dusk { return :dusk }
+  if forest.has_had_last_meal() { return :dusk }
   if has_hints and forest.pitcher_count(:yours) == 1 { lesson(forest) } else { none }
 }
 
