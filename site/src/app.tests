@@ -48,7 +48,7 @@ test "the coach talks the player through the first guest" {
 
 test "the picture and every pitcher's button fit on the screen together" {
   set_time_limit(120s)
-  (width, height) = each((360, 640), (844, 390), (1280, 720))
+  (width, height) = each((360, 640), (844, 390), (1280, 720), (640, 360), (640, 700), (844, 290))
   tab = open_tab("/")
   tab.set_frame_rate(4)
   tab.resize(width, height)
