@@ -1,4 +1,4 @@
-import test_tabs { css, open_tab, wait }
+import test_tabs { BoundingBox, BrowserTab, css, open_tab, wait }
 import ./helpers { open_game }
 
 with test_tabs
@@ -57,6 +57,35 @@ test "the picture and every pitcher's button fit on the screen together" {
   expect not tab.overflows_horizontally(css("html"))
   for box in tab.bounding_boxes(css(".stage, .ooze, .top-bar button")) {
     expect box.y >= 0.0 and box.y + box.height <= F64(height) and box.x + box.width <= F64(width)
+  }
+}
+
+fn are_all_inside(tab: BrowserTab, selector: Str, outer: BoundingBox) -> Bool {
+  tab.bounding_boxes(css(selector)).all(box => {
+    outer.x <= box.x <= outer.x + outer.width - box.width
+      and outer.y <= box.y <= outer.y + outer.height - box.height
+  })
+}
+
+test "all that's needed to play is in view, in a window of any shape" {
+  set_time_limit(240s)
+  tab = open_game()
+
+  // A button is at its fullest when it has a guest.
+  tab.set_frame_rate(4)
+  wait(4.5s)
+  expect tab.count(css(".ooze .dial")) == 1
+
+  // These go from the smallest phones up, and have both sides of each change of layout.
+  for width in [320, 360, 380, 381, 480, 568, 640, 641, 760, 980, 981, 1280] {
+    for height in [280, 360, 479, 520, 521, 600, 700, 900] {
+      tab.resize(width, height)
+      screen = BoundingBox { x: 0.0, y: 0.0, width: F64(width), height: F64(height) }
+      expect are_all_inside(tab, ".top-bar, .stage, .gauge, .ooze", screen)
+      expect are_all_inside(tab, ".top-bar p, .top-bar button", tab.bounding_box(css(".top-bar")))
+      expect are_all_inside(tab, "#pitcher-0 > :not(.patience)", tab.bounding_box("Ooze pitcher 1"))
+      expect tab.bounding_box(css(".stage")).height >= 100.0
+    }
   }
 }
 
