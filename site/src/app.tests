@@ -77,7 +77,7 @@ test "all that's needed to play is in view, in a window of any shape" {
   expect tab.count(css(".ooze .dial")) == 1
 
   // These go from the smallest phones up, and have both sides of each change of layout.
-  for width in [320, 360, 380, 381, 480, 568, 640, 641, 760, 980, 981, 1280] {
+  for width in [320, 360, 380, 381, 480, 568, 640, 641, 760, 980, 981, 1200, 1201] {
     for height in [280, 360, 479, 520, 521, 600, 700, 900] {
       tab.resize(width, height)
       screen = BoundingBox { x: 0.0, y: 0.0, width: F64(width), height: F64(height) }

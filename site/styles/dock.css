@@ -3,6 +3,7 @@
   display: grid;
   grid-template-columns: minmax(0, 1.2fr) repeat(4, minmax(0, 1fr));
   gap: 10px;
+  height: var(--dock-height);
   padding: 12px 0 12px 16px;
 }
 

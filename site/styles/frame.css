@@ -1,6 +1,8 @@
 body { background: var(--night) }
 
 .game {
+  --bar-height: 58px;
+  --dock-height: 100px;
   display: grid;
   grid-template: "top top" auto "stage side" minmax(0, 1fr) "dock side" auto / minmax(0, 1fr) 330px;
   height: 100dvh;
@@ -13,11 +15,12 @@ body { background: var(--night) }
 .game p, .game h1, .game h2, .game h3 { margin: 0 }
 .game h2 { font-family: var(--font-heading) }
 
-.top-bar { grid-area: top; display: flex; align-items: center; gap: 12px; height: 58px; padding: 0 16px }
+.top-bar { grid-area: top; display: flex; align-items: center; gap: 12px; height: var(--bar-height); padding: 0 16px }
 .top-bar h1 { margin-inline-end: auto; font-size: 1.5rem; white-space: nowrap }
 .clock { min-width: 7em; font-variant-numeric: tabular-nums; text-align: end; white-space: nowrap }
 
 .progress { display: flex; flex: 0 1 520px; align-items: center; gap: 12px; white-space: nowrap }
+.progress p { white-space: nowrap }
 .progress strong { color: var(--nectar); font-size: 1.6rem; font-variant-numeric: tabular-nums }
 .progress .bar { position: relative; flex: 1 }
 .progress .bar > div { background: linear-gradient(#c3d955, #8fba45); transition: width 0.4s }

@@ -1,7 +1,16 @@
+/* Below this width, a button has no room for its guest's details on two lines. */
+@media (max-width: 1200px) {
+  .ooze { padding-inline: 6px }
+  .ooze kbd { top: 0; right: 0 }
+  .occupant { gap: 6px }
+  .occupant svg { width: 38px; height: 38px }
+  .occupant small { line-height: 1.15; white-space: normal }
+}
+
 /* Below this width, the notes go under the game and the page scrolls. */
 @media (max-width: 980px) {
   .game { grid-template: "top" auto "stage" auto "dock" auto "side" 1fr / minmax(0, 1fr); height: auto; min-height: 100dvh }
-  .stage { height: min(100dvh - 160px, 86vw); margin: 0; border-radius: 0 }
+  .stage { height: min(100dvh - var(--bar-height) - var(--dock-height), 86vw); margin: 0; border-radius: 0 }
   .dock { padding-inline: 12px }
   .side { overflow: visible }
   .welcome { padding-block: 18px 28px }
@@ -21,33 +30,46 @@
 }
 
 @media (max-width: 640px) {
-  .top-bar { gap: 4px; height: 52px; padding-inline: 12px 6px }
+  .game { --bar-height: 52px }
+  .top-bar { gap: 4px; padding-inline: 12px 6px }
   .game:not(.phase-demonstration) h1 { position: absolute; clip-path: inset(50%) }
   .progress { flex: 1; gap: 6px; min-width: 0 }
-  .goal { font-size: 0.8rem }
+  .progress p { font-size: 0.8rem }
   .goal svg { display: none }
-  .progress .bar { position: absolute; inset: 48px 0 auto; height: 4px; border-radius: 0 }
+  .progress .bar { position: absolute; inset: calc(var(--bar-height) - 4px) 0 auto; height: 4px; border-radius: 0 }
   .clock { min-width: 0; font-size: 0.8rem }
 
-  .dock { grid-template-columns: repeat(4, minmax(0, 1fr)); gap: 10px 6px }
-  .gauge { grid-column: 1 / -1; padding: 0 }
   .gauge small, .ooze kbd { display: none }
-  .ooze { height: 124px; padding: 0; text-align: center }
-  .occupant { flex-direction: column; gap: 4px }
   .occupant small { font-size: 0.72rem }
 
   .report h2 { font-size: 1.6rem }
   .report .details { grid-template-columns: 1fr }
 }
 
-/* This is a phone on its side, where the buttons go next to the picture. */
-@media (max-height: 520px) and (min-width: 641px) {
-  .game:not(.phase-demonstration) { grid-template: "top top" auto "stage dock" auto "side side" auto / minmax(0, 1fr) 220px; height: auto }
-  .top-bar { height: 44px }
-  .stage { height: calc(100dvh - 44px) }
-  .dock { grid-template: auto repeat(4, 1fr) / 1fr; gap: 5px; padding: 0 10px 8px }
+@media (max-width: 380px) {
+  .goal { display: none }
+}
+
+/* This is an upright phone or a narrow window, where the gauge goes above the buttons. */
+@media (max-width: 640px) and (orientation: portrait), (max-width: 640px) and (height > 520px) {
+  .game { --dock-height: 198px }
+  .dock { grid-template-columns: repeat(4, minmax(0, 1fr)); gap: 10px 6px }
+  .gauge { grid-column: 1 / -1; padding: 0 }
+  .ooze { height: 124px; padding: 0; text-align: center }
+  .occupant { flex-direction: column; gap: 4px }
+  .occupant svg { width: 46px; height: 46px }
+}
+
+/* This is a phone on its side, where the buttons go next to the picture and share its height. */
+@media (max-height: 520px) and (orientation: landscape) {
+  .game { --bar-height: 44px }
+  .game:not(.phase-demonstration) { grid-template: "top top" auto "stage dock" calc(100dvh - var(--bar-height)) "side side" auto / minmax(0, 1fr) clamp(170px, 33vw, 220px); height: auto }
+  .game:not(.phase-demonstration) .stage { height: auto }
+  .phase-demonstration .dock { display: none }
+  .dock { grid-template: auto repeat(4, minmax(0, 1fr)) / minmax(0, 1fr); gap: 5px; height: auto; padding: 0 10px 8px }
   .gauge small { display: none }
-  .ooze { height: auto }
+  .ooze { height: auto; padding-inline: 8px; line-height: 1.15 }
+  .occupant svg { width: min(46px, 12dvh); height: min(46px, 12dvh) }
 }
 
 @media (prefers-reduced-motion: reduce) {
