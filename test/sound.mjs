@@ -1,0 +1,47 @@
+#!/usr/bin/env node
+// Checks that the game makes sounds just when its Mute button is off. A page test can't tell a tone
+// from silence, so this drives Chromium itself.
+import assert from "node:assert/strict";
+import { button, openWindow, withChromium } from "./chromium.mjs";
+
+const mute = `document.querySelector("[aria-label=Mute]")`;
+const hasGuest = `!!document.querySelector(".ooze .dial")`;
+const countTones = `{
+  window.tones = 0;
+  const start = OscillatorNode.prototype.start;
+  OscillatorNode.prototype.start = function (at) {
+    if (this.context.state === "running") tones += 1;
+    start.call(this, at);
+  };
+}`;
+
+// A browser allows sound only after a click that it takes for a person's.
+async function click(tab, target) {
+  await tab.until(`!!${target}`);
+  await tab.command("Runtime.evaluate", { expression: `${target}.click()`, userGesture: true });
+}
+
+async function setMuted(tab, isMuted) {
+  await tab.until(`!!${mute}`);
+  if ((await tab.ask(`${mute}.ariaPressed`)) !== `${isMuted}`) await click(tab, mute);
+}
+
+async function checkSound(send, address) {
+  const other = await openWindow(send, address);
+  await setMuted(other, true);
+  const game = await openWindow(send, address);
+  await game.until(`${mute}?.ariaPressed === "true"`);
+  await game.ask(countTones);
+  await click(game, button("Open for the day"));
+  await click(game, `document.querySelector("[aria-label=Pause]")`);
+
+  await setMuted(other, false);
+  await game.until(`${mute}.ariaPressed === "false"`);
+  await click(game, button("Carry on"));
+
+  // The first guest chirps as it sits down.
+  await game.until(hasGuest);
+  assert.ok((await game.ask("tones")) > 0, "The game is silent, though it isn't muted.");
+}
+
+await withChromium(checkSound);
