@@ -26,22 +26,32 @@ async function setMuted(tab, isMuted) {
   if ((await tab.ask(`${mute}.ariaPressed`)) !== `${isMuted}`) await click(tab, mute);
 }
 
-async function checkSound(send, address) {
+// `switchedIn` is the tab whose Mute button is pressed during a pause.
+async function checkDay(send, address, startsMuted, switchedIn) {
   const other = await openWindow(send, address);
-  await setMuted(other, true);
+  await setMuted(other, startsMuted);
   const game = await openWindow(send, address);
-  await game.until(`${mute}?.ariaPressed === "true"`);
+  await game.until(`${mute}?.ariaPressed === "${startsMuted}"`);
   await game.ask(countTones);
   await click(game, button("Open for the day"));
   await click(game, `document.querySelector("[aria-label=Pause]")`);
 
-  await setMuted(other, false);
-  await game.until(`${mute}.ariaPressed === "false"`);
+  const isMuted = switchedIn === "neither" ? startsMuted : !startsMuted;
+  await setMuted(switchedIn === "other" ? other : game, isMuted);
+  await game.until(`${mute}.ariaPressed === "${isMuted}"`);
   await click(game, button("Carry on"));
 
   // The first guest chirps as it sits down.
   await game.until(hasGuest);
-  assert.ok((await game.ask("tones")) > 0, "The game is silent, though it isn't muted.");
+  const isSilent = (await game.ask("tones")) === 0;
+  assert.equal(isSilent, isMuted, JSON.stringify({ startsMuted, switchedIn, isSilent }));
+  for (const tab of [game, other]) await tab.command("Page.close");
 }
 
-await withChromium(checkSound);
+await withChromium(async (send, address) => {
+  for (const startsMuted of [false, true]) {
+    for (const switchedIn of ["neither", "same", "other"]) {
+      await checkDay(send, address, startsMuted, switchedIn);
+    }
+  }
+});
