@@ -50,7 +50,6 @@ pub fn start() {
   @forest = Forest(seed)
   @has_hints = not saved.is_naturalist
   @spare_ms = 0.0
-  sound.switch_on()
   Window.scroll_into_view("top")
   enter(:playing)
 }
@@ -65,6 +64,9 @@ pub fn toggle_pause() {
 
 fn enter(next: Phase) {
   controls.release_all()
+
+  // Another tab may have unmuted the game while it was paused.
+  if next == :playing { sound.switch_on() }
   @phase = next
 }
 
