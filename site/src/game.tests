@@ -101,3 +101,16 @@ test "clicking and typing at random breaks nothing" {
   tab.set_frame_rate(4)
   tab.run_random_steps(40)
 }
+
+test "the clock and the buttons say when night has fallen" {
+  set_time_limit(180s)
+  tab = open_game()
+  tab.set_frame_rate(4)
+  wait(166s)
+  expect clock(tab) == "Last orders" and tab.has_text(css(".dock"), "Hold to ooze")
+  wait(40s)
+  tab.click("Look around")
+  expect clock(tab) == "Nightfall"
+  expect tab.texts(css(".occupant small"))
+    == ["Until dawn", "Until dawn", "Opens at 6", "Opens at 12"]
+}

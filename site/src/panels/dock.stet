@@ -47,6 +47,8 @@ view OozeButton(pitcher: Pitcher) {
     <span class="occupant" id="pitcher-{pitcher}">
       if @guest is some(shrew) {
         <Guest shrew={shrew} now={game.forest.now}/>
+      } else if @is_grown and game.phase == :over {
+        <span><strong>"Closed"</strong><small>"Until dawn"</small></span>
       } else if @is_grown {
         <span><strong>"Vacant"</strong><small>"Hold to ooze"</small></span>
       } else {

@@ -11,7 +11,9 @@ pub view TopBar() {
     <h1>"The Shrew's Rest Stop"</h1>
     if game.phase != :demonstration {
       <Progress earned={game.earned}/>
-      <p class="clock" role="timer">{time_left(game.forest.now)}</p>
+      <p class="clock" role="timer">
+        if game.phase == :over { "Nightfall" } else { {time_left(game.forest.now)} }
+      </p>
       <button
         class="icon ghost"
         aria-label="Pause"
