@@ -20,7 +20,7 @@ dialog.report {
 .race text { fill: var(--sage); font-size: 13px }
 .race .axis { stroke: #48735d }
 .race .goal-line { stroke-dasharray: 4 4 }
-.race .catches { fill: none; stroke: var(--rim); stroke-width: 2; stroke-linejoin: round }
-.race .catches.plant-yours { stroke-width: 4 }
+.race .catches, .race .key { fill: none; stroke-linejoin: round }
 .race ol { display: flex; flex-wrap: wrap; justify-content: space-between; gap: 4px 10px; margin: 8px 0 0; padding: 0; list-style: none }
-.race li { margin: 0; padding-top: 4px; border-top: 4px solid var(--rim) }
+.race li { margin: 0 }
+.race li svg { display: block; width: 40px; height: 8px }

@@ -2,6 +2,7 @@
 import ../rules/accounts
 import ../rules/forest { Forest }
 import ../rules/growth
+import ../rules/places { Site }
 
 const width = 400
 const height = 200
@@ -24,7 +25,8 @@ pub view Race(forest: Forest) {
       <text y={height + 18}>"Dawn"</text>
       <text x={width} y={height + 18} text-anchor="end">"Nightfall"</text>
       for site in @standings.reversed() {
-        <path
+        <Line
+          site={site}
           class="catches plant-{site.name}"
           d={staircase(forest.catch_times(site), forest.now, @top)}
         />
@@ -32,10 +34,28 @@ pub view Race(forest: Forest) {
     </svg>
     <ol>
       for site in @standings {
-        <li class="plant-{site.name}">"{site.label} " <strong>{forest.earned(site)}</strong></li>
+        <li class="plant-{site.name}">
+          <svg viewBox="0 0 40 8" aria-hidden="true"><Line site={site} class="key" d="M0 4H40"/></svg>
+          "{site.label} " <strong>{forest.earned(site)}</strong>
+        </li>
       }
     </ol>
   </figure>
+}
+
+// Three of the plants are red, so the chart has its own colors, and doesn't rely on color alone.
+table pen(site: Site) -> (Literal, Int, Literal) {
+  :yours => ("#ffe14d", 4, "none")
+  :lowii => ("#5cc8ff", 2, "none")
+  :rajah => ("#ff6fb1", 2, "7 3")
+  :macrophylla => ("#f6f1de", 2, "2 3")
+  :ephippiata => ("#a58bf5", 2, "10 3 2 3")
+}
+
+view Line(site: Site, ...path) {
+  (color, weight, dashes) = pen(site)
+
+  <path stroke={color} stroke-width={weight} stroke-dasharray={dashes} .../>
 }
 
 fn level(count: Int, top: Int) -> Int { height - count * height / top }

@@ -15,6 +15,12 @@ fn play_day(tab: BrowserTab) -> Forest {
   model
 }
 
+fn pen(tab: BrowserTab, selector: Str) -> List<Text> {
+  ["stroke", "stroke-width", "stroke-dasharray"].map(name => {
+    tab.attribute(css(selector), name) else panic("a line has a {name}")
+  })
+}
+
 test "the report shows the day that was played" {
   set_time_limit(180s)
   tab = open_game()
@@ -36,6 +42,12 @@ test "the report shows the day that was played" {
   // Macro's first two catches are at ticks 817 and 909 of 3640, and its eighth is at 3553.
   line = tab.attribute(css(".catches.plant-macrophylla"), "d") else ""
   expect line.starts_with("M0 200H89V192H99V184") and line.ends_with("H390V134H400")
+
+  // No two lines share a color or a pattern, and each is drawn as its key is.
+  lines = Site.all.map(site => pen(tab, ".catches.plant-{site.name}"))
+  expect lines == Site.all.map(site => pen(tab, ".plant-{site.name} .key"))
+  expect Set.of(lines.map(pen => pen[0])).size == 5
+  expect Set.of(lines.map(pen => pen[1] + pen[2])).size == 5
 
   tab.press("escape")
   expect tab.count(css("dialog")) == 0
