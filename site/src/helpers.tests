@@ -29,3 +29,14 @@ pub fn play_by_the_dials(tab: BrowserTab, is_done: fn() -> Bool) {
   expect is_done()
   for key in held { tab.key_up(key) }
 }
+
+// Tries the open report on phones, upright and on their sides, and on a laptop.
+pub fn expect_main_button_in_view(tab: BrowserTab) {
+  for (width, height) in [(320, 280), (320, 568), (390, 700), (640, 360), (844, 390), (1280, 640)] {
+    tab.resize(width, height)
+    (report, button) = (tab.bounding_box(css(".report")), tab.bounding_box(css(".report .primary")))
+    expect report.y >= 0.0 and report.y + report.height <= F64(height)
+    expect report.y <= button.y <= report.y + report.height - button.height
+    expect not tab.overflows_horizontally(css(".report"))
+  }
+}

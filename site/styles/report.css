@@ -6,10 +6,14 @@ dialog.report {
   --muted-foreground: var(--sage);
   width: min(860px, 100vw - 24px);
   max-width: none;
+  padding-bottom: 0;
+  scroll-padding-bottom: 120px;
   background: var(--panel);
   color: var(--cream);
 }
 .report h2 { color: var(--nectar); font-size: 2rem; outline: none }
+/* The buttons stay in view while a report that's too tall for the window scrolls behind them. */
+.report > footer { position: sticky; z-index: 5; bottom: 0; align-items: center; margin-top: 0; padding-block: 12px 16px; border-top: 1px solid var(--line); background: var(--panel) }
 .report .new-best > * { color: var(--nectar) }
 .report .details { display: grid; grid-template-columns: 1.15fr 1fr; align-items: center; gap: 24px }
 .report .details > * { min-width: 0 }

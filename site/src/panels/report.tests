@@ -1,5 +1,5 @@
 import test_tabs { BrowserTab, css, wait }
-import ../helpers { open_game, play_by_the_dials }
+import ../helpers { expect_main_button_in_view, open_game, play_by_the_dials }
 import ../rules/places { Site }
 
 with test_tabs
@@ -73,4 +73,12 @@ test "a player who does as the page says grows every pitcher, and flowers" {
   expect tab.texts(css("#verdict")) == ["You flowered!"]
   expect tab.count(css(".plant-yours .pitcher")) == 4 and tab.count(css(".flower")) == 1
   expect tab.texts(css(".goal")) == ["In flower"]
+}
+
+test "the report's main button is in view without scrolling" {
+  set_time_limit(240s)
+  tab = open_game()
+  tab.set_frame_rate(4)
+  wait(200s)
+  expect_main_button_in_view(tab)
 }
