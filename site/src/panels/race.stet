@@ -35,7 +35,9 @@ pub view Race(forest: Forest) {
     <ol>
       for site in @standings {
         <li class="plant-{site.name}">
-          <svg viewBox="0 0 40 8" aria-hidden="true"><Line site={site} class="key" d="M0 4H40"/></svg>
+          <svg viewBox="0 0 40 8" aria-hidden="true">
+            <Line site={site} class="key" d="M0 4H40"/>
+          </svg>
           "{site.label} " <strong>{forest.earned(site)}</strong>
         </li>
       }
@@ -45,11 +47,11 @@ pub view Race(forest: Forest) {
 
 // Three of the plants are red, so the chart has its own colors, and doesn't rely on color alone.
 table pen(site: Site) -> (Literal, Int, Literal) {
-  :yours => ("#ffe14d", 4, "none")
-  :lowii => ("#5cc8ff", 2, "none")
-  :rajah => ("#ff6fb1", 2, "7 3")
+  :yours       => ("#ffe14d", 4, "none")
+  :lowii       => ("#5cc8ff", 2, "none")
+  :rajah       => ("#ff6fb1", 2, "7 3")
   :macrophylla => ("#f6f1de", 2, "2 3")
-  :ephippiata => ("#a58bf5", 2, "10 3 2 3")
+  :ephippiata  => ("#a58bf5", 2, "10 3 2 3")
 }
 
 view Line(site: Site, ...path) {

@@ -42,7 +42,7 @@ fn news(forest: Forest) -> Advice? {
   catches = forest.catch_times(:yours)
   if has_just_reached(catches, growth.flower_price, forest.now) { return :in_flower }
   for pitcher in reverse 1..most_pitchers {
-    if has_just_reached(catches, growth.price(pitcher), forest.now) {
+    if has_just_reached(catches, growth.price(pitcher) - forest.dawn.gains.caught, forest.now) {
       return :new_pitcher(pitcher + 1)
     }
   }

@@ -1,8 +1,10 @@
+import ./dawn { Dawn, Gains }
 import ./players { Style }
 
 // Returns each piece of advice in a day, with the number of droppings caught when it first showed.
-fn advice_in_day(style: Style) -> List<(Advice, Int)> {
-  var forest = Forest(5), given = List<(Advice, Int)>(), last: Advice? = none
+fn advice_in_day(style: Style, caught: Size = 0) -> List<(Advice, Int)> {
+  var forest = Forest.at(Dawn { seed: 5, gains: Gains { caught } })
+  var given = List<(Advice, Int)>(), last: Advice? = none
   while not forest.is_over() {
     latest = of(forest)
     if latest != last and latest is some(advice) { given.push((advice, forest.earned(:yours))) }
@@ -17,6 +19,13 @@ test "each new pitcher is announced once, as it's earned, and so is the flower" 
   announced = advice_in_day(:frugal).filter(((advice, _)) => advice is :new_pitcher(_) | :in_flower)
   expect announced
     == [(:new_pitcher(2), 2), (:new_pitcher(3), 6), (:new_pitcher(4), 12), (:in_flower, 24)]
+}
+
+test "on a later day, pitchers are announced by the season's catch and the flower by the day's" {
+  given = advice_in_day(:frugal, caught: 4)
+  expect given.filter(((advice, _)) => advice is :new_pitcher(_) | :in_flower)
+    == [(:new_pitcher(3), 2), (:new_pitcher(4), 8), (:in_flower, 24)]
+  expect not given.any(((advice, _)) => advice is :hold(_) | :let_go(_) | :wait_for_a_guest)
 }
 
 test "the lessons stop at the second pitcher" {

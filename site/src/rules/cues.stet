@@ -10,7 +10,8 @@ pub fn of(forest: Forest) -> List<Cue> {
   var cues = forest.shrews.filter_map(shrew => cue_of(shrew, forest))
   earned = forest.earned(:yours)
   before = earned - cues.count(cue => cue == :payment)
-  if growth.stage(earned) > growth.stage(before) { cues.push(:growth) }
+  head_start = forest.dawn.gains.caught
+  if growth.stage(head_start, earned) > growth.stage(head_start, before) { cues.push(:growth) }
   cues
 }
 

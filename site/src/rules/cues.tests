@@ -1,3 +1,4 @@
+import ./dawn { Dawn, Gains }
 import ./players
 
 test "there's one cue for each guest, each payment and each thing that grows" {
@@ -11,4 +12,14 @@ test "there's one cue for each guest, each payment and each thing that grows" {
   expect heard.count(cue => cue == :guest) == visits
   expect heard.count(cue => cue == :payment) == forest.earned(:yours)
   expect heard.count(cue => cue == :growth) == 4 and heard.has(:lick)
+}
+
+test "on a later day, only what grows that day has a cue" {
+  var forest = Forest.at(Dawn { seed: 5, gains: Gains { caught: 4 } }), grew_at = List<Int>()
+  while not forest.is_over() {
+    forest.step(players.presses(forest, :frugal))
+    if of(forest).has(:growth) { grew_at.push(forest.earned(:yours)) }
+  }
+
+  expect grew_at == [2, 8, 24]
 }

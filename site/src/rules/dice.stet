@@ -1,4 +1,5 @@
-// The day's luck. Nothing here can see the forest, so a roll depends only on the seed and the tick.
+// The day's luck. Nothing here can see the forest, so a roll depends only on the seed, the day and
+// the tick.
 import random
 
 // This is far more than there can be tickets, so that they're all about equally likely.
@@ -7,7 +8,9 @@ const sides = 1_000_000_000
 // `rolls` has the latest throw.
 pub type Dice { pub readonly rolls: List<Size> = [], generator: random.Rng }
 
-pub fn Dice.new(seed: Int) -> Dice { Dice { generator: random.new(seed) } }
+pub fn Dice.new(seed: Int, days_gone: Size = 0) -> Dice {
+  Dice { generator: random.stream(seed, days_gone) }
+}
 
 pub fn Dice.thrown(self, count: Size) -> Dice {
   claim result.rolls.size == count
@@ -33,4 +36,13 @@ test "each die is fair, and has nothing to do with its neighbor or its last thro
   // These allow four standard deviations.
   expect (once - 2643).abs() < 176
   expect (with_neighbor - 699).abs() < 102 and (twice_running - 699).abs() < 120
+}
+
+test "each day of each seed has luck of its own" {
+  var throws = Set<List<Size>>()
+  for seed in 0..20 {
+    for days_gone in 0..4 { throws.add(Dice(seed, days_gone: days_gone).thrown(8).rolls) }
+  }
+
+  expect throws.size == 80
 }

@@ -1,5 +1,6 @@
 // The whole game, which is five plants and eight shrews, moved on a tick at a time.
 import ./cast { Name }
+import ./dawn { Dawn }
 import ./dice { Dice }
 import ./laws
 import ./nectar { Nectar }
@@ -10,6 +11,7 @@ import ./ticks
 import ./turns
 
 pub type Forest {
+  pub readonly dawn: Dawn,
   pub readonly now: Int = 0,
   pub readonly shrews: List<Shrew>,
   supplies: List<Nectar>,
@@ -18,6 +20,8 @@ pub type Forest {
   claim @supplies.size == Site.all.size
   // Each shrew is always there, as itself, and so with its own delay.
   claim @shrews.size == Name.all.size and every i, shrew in @shrews { shrew.name == Name.all[i] }
+  // All that a shrew remembers goes back to its own memories at dawn.
+  claim every i, shrew in @shrews { identical(shrew.woke_with, @dawn.memories[i]) }
   // No dropping is ever late, or early.
   claim every shrew in @shrews { laws.is_on_time(shrew, @now) }
   // No two shrews ever share a pitcher.
@@ -28,17 +32,38 @@ pub type Forest {
   claim every shrew in @shrews { laws.has_patience_left(shrew) }
   // No shrew ever sits on a bud.
   claim every shrew in @shrews {
-    if shrew.doing.seat() is some(seat) { is_open(seat, laws.caught(@shrews, seat.site)) }
+    if shrew.doing.seat() is some(seat) {
+      is_open(seat, laws.caught_in_all(@dawn, @shrews, seat.site))
+    }
   }
   // Nothing in a forest changes between one tick and the next.
   claim every method { @now == old @now + 1 or identical(self, old self) }
+  claim every method { identical(@dawn, old @dawn) }
 
-// The same seed and the same presses always give the same day.
-pub fn Forest.new(seed: Int) -> Forest {
+pub fn Forest.new(seed: Int) -> Forest { Forest.at(Dawn { seed }) }
+
+// The same dawn and the same presses always give the same day.
+pub fn Forest.at(dawn: Dawn) -> Forest {
+  claim identical(result.dawn, dawn) and result.now == 0
+
+  // Each shrew is asleep with an empty gut, and remembers just what it did.
+  claim every i, shrew in result.shrews {
+    shrew.doing == :asleep
+      and shrew.gut.meals.is_empty()
+      and identical(shrew.memory, dawn.memories[i])
+  }
+
+  // Every reserve is full, and every lid is dry.
+  claim every site: Site {
+    supply = result.supply(site)
+    supply.reserve == supply.capacity and supply.licked == 0 and supply.lids == [0, 0, 0, 0]
+  }
+
   Forest {
-    shrews: Name.all.map(name => Shrew(name)),
+    dawn,
+    shrews: Name.all.map(name => Shrew(name, memory: dawn.memories[Int(name)])),
     supplies: Site.all.map(site => plant.first_supply(site)),
-    dice: Dice(seed),
+    dice: Dice(dawn.seed, days_gone: dawn.days_gone),
   }
 }
 
@@ -50,13 +75,22 @@ pub fn Forest.earned(self, site: Site) -> Size {
   @shrews.sum(shrew => shrew.paid_to(site))
 }
 
+// This is the catch that opens pitchers, which in a season includes the earlier days'.
+pub fn Forest.earned_in_all(self, site: Site) -> Size {
+  claim result == laws.caught_in_all(@dawn, @shrews, site)
+
+  @dawn.gains.head_start(site) + @earned(site)
+}
+
 // Returns the tick of each dropping that a plant has caught, in order.
 pub fn Forest.catch_times(self, site: Site) -> List<Int> {
   droppings = @shrews.flat_map(shrew => shrew.gut.droppings)
   droppings.filter(dropping => dropping.is_caught_by(site)).map(dropping => dropping.at).sorted()
 }
 
-pub fn Forest.pitcher_count(self, site: Site) -> Int { plant.pitcher_count(site, @earned(site)) }
+pub fn Forest.pitcher_count(self, site: Site) -> Int {
+  plant.pitcher_count(site, @earned_in_all(site))
+}
 
 pub fn Forest.guest(self, seat: Seat) -> read Shrew? {
   claim if result is some(shrew) {
@@ -92,7 +126,8 @@ pub fn Forest.step(edit self, held: [Int]) {
   claim every site: Site {
     before = old @supply(site)
     room = before.capacity - before.reserve
-    @supply(site).brewed == before.brewed + min(plant.brew_rate(site, old @earned(site)), room)
+    @supply(site).brewed
+      == before.brewed + min(plant.brew_rate(site, old @earned_in_all(site)), room)
   }
 
   // Nectar that has been licked up never comes back, so a plant that's licked ends up with less.
@@ -104,7 +139,7 @@ pub fn Forest.step(edit self, held: [Int]) {
 
   // A lid gains just what's oozed on it, and loses just a lick to the shrew that's sitting on it.
   claim every seat: Seat {
-    filled = lid_after_flow(old @supply(seat.site), seat, old @earned(seat.site), held)
+    filled = lid_after_flow(old @supply(seat.site), seat, old @earned_in_all(seat.site), held)
     @supply(seat.site).lids[seat.pitcher]
       == laws.after_licking(filled, laws.is_taken(old @shrews, seat))
   }
@@ -119,7 +154,8 @@ pub fn Forest.step(edit self, held: [Int]) {
   // A guest stays, or leaves with its visit on record, by what's on its own lid.
   claim every i, before in old @shrews {
     is_wet = before.doing.seat() is some(seat)
-      and lid_after_flow(old @supply(seat.site), seat, old @earned(seat.site), held) >= nectar.lick
+      and lid_after_flow(old @supply(seat.site), seat, old @earned_in_all(seat.site), held)
+        >= nectar.lick
     laws.keeps_its_visits(before, @shrews[i], is_wet)
   }
 
@@ -147,7 +183,7 @@ pub fn Forest.step(edit self, held: [Int]) {
   // A shrew that has arrived takes the first pitcher that's free.
   claim every i in 0..@shrews.size {
     every seat: Seat {
-      if is_open(seat, laws.caught(old @shrews, seat.site)) {
+      if is_open(seat, laws.caught_in_all(@dawn, old @shrews, seat.site)) {
         laws.is_not_kept_from(seat, i, old @shrews, @shrews)
       }
     }
@@ -155,10 +191,12 @@ pub fn Forest.step(edit self, held: [Int]) {
 
   // A shrew only takes a pitcher that was open before this tick.
   claim every shrew in @shrews {
-    if shrew.doing.seat() is some(seat) { is_open(seat, laws.caught(old @shrews, seat.site)) }
+    if shrew.doing.seat() is some(seat) {
+      is_open(seat, laws.caught_in_all(@dawn, old @shrews, seat.site))
+    }
   }
 
-  earnings = Site.all.map(site => @earned(site))
+  earnings = Site.all.map(site => @earned_in_all(site))
   @now += 1
   @dice = @dice.thrown(@shrews.size)
   turns.run_plants(edit @supplies, earnings, held)

@@ -159,3 +159,15 @@ test "it pays to be choosy, and only a choosy plant flowers" {
 test "the shrews come at least a third more often to a generous plant" {
   expect visits_to_you(:choosy) * 3 > visits_to_you(:idle) * 4
 }
+
+test "shrews that wake up fond of you call more often than those that wake up snubbed" {
+  calls = [Style.choosy, Style.idle].map(yesterday => {
+    eight_days(yesterday).sum(day => {
+      memories = day.shrews.map(shrew => shrew.memory)
+      next = players.play_from(Dawn { ..day.dawn, days_gone: 1, memories }, :idle)
+      next.shrews.sum(shrew => shrew.trips.count(trip => trip.to == :plant(:yours)))
+    })
+  })
+
+  expect calls[0] * 3 > calls[1] * 4
+}

@@ -32,7 +32,7 @@ pub table brew_rate(pitchers: Int) -> Amount {
 
 expect [0, 1, 2, 5, 6, 11, 12, 99].map(earned => pitcher_count(earned)) == [1, 1, 2, 2, 3, 3, 4, 4]
 
-// This goes up by one with each new pitcher, and once more with the flower.
-pub fn stage(earned: Size) -> Int {
-  pitcher_count(earned) + (if earned >= flower_price { 1 } else { 0 })
+// This goes up by one with each new pitcher, and once more with the day's flower.
+pub fn stage(before_today: Size, today: Size) -> Int {
+  pitcher_count(before_today + today) + (if today >= flower_price { 1 } else { 0 })
 }

@@ -1,4 +1,5 @@
 // The terms in which the rules of a whole tick are stated. Only claims use them.
+import ./dawn { Dawn }
 import ./nectar { Nectar }
 import ./places { Place, Seat, Site, distance, nearest_bush }
 import ./shrew { Shrew, Visit, longest_wait, meal_time, patience }
@@ -27,6 +28,10 @@ pub spec fn is_paying(shrew: Shrew, site: Site, now: Int) -> Bool {
 
 pub spec fn caught(shrews: [Shrew], site: Site) -> Int {
   shrews.sum(shrew => shrew.gut.droppings.count(dropping => dropping.is_caught_by(site)))
+}
+
+pub spec fn caught_in_all(dawn: Dawn, shrews: [Shrew], site: Site) -> Int {
+  caught(shrews, site) + (if site == :yours { dawn.gains.caught } else { 0 })
 }
 
 pub spec fn are_seated_apart(shrews: [Shrew]) -> Bool {

@@ -1,4 +1,5 @@
 // Some ways to play, for tests to try.
+import ./dawn { Dawn }
 import ./forest { Forest }
 import ./places { Seat }
 import ./shrew { patience }
@@ -23,8 +24,10 @@ fn wants_to_ooze(forest: Forest, style: Style, pitcher: Int) -> Bool {
   }
 }
 
-pub fn play_day(seed: Int, style: Style) -> Forest {
-  var forest = Forest(seed)
+pub fn play_day(seed: Int, style: Style) -> Forest { play_from(Dawn { seed }, style) }
+
+pub fn play_from(dawn: Dawn, style: Style) -> Forest {
+  var forest = Forest.at(dawn)
   while not forest.is_over() { forest.step(presses(forest, style)) }
   forest
 }

@@ -46,11 +46,12 @@ pub fn Activity.leads_to_a_meal(self) -> Bool {
   }
 }
 
-// `visits` and `trips` have those that are over.
+// `visits` and `trips` have today's that are over.
 pub type Shrew {
   pub readonly name: Name,
   pub readonly gut: Gut,
-  pub readonly memory: Memory = Memory(),
+  pub readonly woke_with: Memory,
+  pub readonly memory: Memory,
   pub readonly doing: Activity = :asleep,
   pub readonly visits: List<Visit> = [],
   pub readonly trips: List<Trip> = [],
@@ -58,22 +59,28 @@ pub type Shrew {
   claim @gut.delay == @name.delay()
   // A shrew neither eats again nor goes home while it's carrying a meal.
   claim @doing.is_touring() or @gut.is_empty()
-  // It remembers just the plants that it has sat on.
+  // It remembers just the plants that it knew at dawn, and those that it has sat on since.
   claim every site: Site {
-    (@memory.recall(site) is not none) == @visits.any(visit => visit.seat.site == site)
+    (@memory.recall(site) is not none)
+      == (@woke_with.recall(site) is not none or @visits.any(visit => visit.seat.site == site))
   }
-  // What it expects of a plant comes from the licks of its own visits there, and nothing else.
-  claim every site: Site { @memory.recall(site) == impression(@visits, site) }
+  // What it expects of a plant is changed by the licks of its own visits there, and nothing else.
+  claim every site: Site {
+    @memory.recall(site) == impression(@woke_with, @visits, site)
+  }
+  claim every method { identical(@woke_with, old @woke_with) }
 
-spec fn impression(visits: [Visit], site: Site) -> Int? {
-  latest = visits.last() else return none
-  earlier = impression(visits[..visits.size - 1], site)
+spec fn impression(woke_with: Memory, visits: [Visit], site: Site) -> Int? {
+  latest = visits.last() else return woke_with.recall(site)
+  earlier = impression(woke_with, visits[..visits.size - 1], site)
   if latest.seat.site != site { return earlier }
   (expected, given) = (earlier else memory.hope, min(latest.licks, memory.greatest_reward))
   if given > expected { (expected + given) / 2 } else { (3 * expected + given) / 4 }
 }
 
-pub fn Shrew.new(name: Name) -> Shrew { Shrew { name, gut: Gut(name.delay()) } }
+pub fn Shrew.new(name: Name, memory: Memory = Memory()) -> Shrew {
+  Shrew { name, gut: Gut(name.delay()), woke_with: memory, memory }
+}
 
 pub spec fn Shrew.is_waiting_at(self, site: Site) -> Bool {
   @doing is :waiting(here, _) and here == site

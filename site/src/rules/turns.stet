@@ -135,6 +135,7 @@ pub fn run_shrews(
 
 spec fn has_had_turn(before: Shrew, after: Shrew, is_wet: Bool, now: Int, roll: Size) -> Bool {
   laws.is_on_time(after, now)
+    and identical(after.woke_with, before.woke_with)
     and laws.keeps_its_meals(before, after, now)
     and laws.keeps_its_visits(before, after, is_wet)
     and laws.goes_its_own_way(before, after, now, roll)
@@ -174,6 +175,7 @@ fn take_turn(edit shrew: Shrew, edit supplies: [Nectar], now: Int, vacancy: Seat
   proved require if vacancy is some(seat) { shrew.is_waiting_at(seat.site) }
   proved require laws.has_patience_left(shrew)
   claim laws.has_patience_left(shrew)
+  claim identical(shrew.woke_with, old shrew.woke_with)
   claim if vacancy is some(seat) { shrew.doing.seat() == seat }
   claim laws.keeps_its_meals(old shrew, shrew, now)
   claim laws.goes_its_own_way(old shrew, shrew, now, roll)

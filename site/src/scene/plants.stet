@@ -23,7 +23,8 @@ pub view Rival(site: Site, supply: Nectar, earned: Int) {
   </g>
 }
 
-pub view YourPlant(supply: Nectar, earned: Size) {
+// The flower goes by today's catch, and the pitchers by `earned_in_all`.
+pub view YourPlant(supply: Nectar, earned: Size, earned_in_all: Size) {
   <g class="plant plant-yours">
     <g transform="translate({Site.yours.x} {Site.yours.y + 22})">
       <ellipse cy="8" rx="150" ry="22" class="shadow"/>
@@ -36,10 +37,10 @@ pub view YourPlant(supply: Nectar, earned: Size) {
     for pitcher in 0..most_pitchers {
       mouth = poses.of_seat(Seat { site: :yours, pitcher })
       <g transform="translate({mouth.x} {mouth.y})">
-        if pitcher < growth.pitcher_count(earned) {
+        if pitcher < growth.pitcher_count(earned_in_all) {
           <g class="pitcher"><pitcher_art.Pitcher wetness={wetness(supply, pitcher)}/></g>
         } else {
-          <Bud ripeness={F64(earned) / F64(growth.price(pitcher))}/>
+          <Bud ripeness={F64(earned_in_all) / F64(growth.price(pitcher))}/>
         }
       </g>
     }

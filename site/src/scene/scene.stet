@@ -30,7 +30,11 @@ pub view Scene(forest: Forest, moment: F64, children: view()) {
     for site in Site.all if site != :yours {
       <Rival site={site} supply={forest.supply(site)} earned={forest.earned(site)}/>
     }
-    <YourPlant supply={forest.supply(:yours)} earned={forest.earned(:yours)}/>
+    <YourPlant
+      supply={forest.supply(:yours)}
+      earned={forest.earned(:yours)}
+      earned_in_all={forest.earned_in_all(:yours)}
+    />
     for shrew in forest.shrews key shrew.name { <LatestCatch gut={shrew.gut} now={forest.now}/> }
     <Shrews forest={forest} moment={moment}/>
     children()
