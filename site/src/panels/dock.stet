@@ -5,7 +5,7 @@ import ../rules/growth
 import ../rules/nectar
 import ../rules/outlook
 import ../rules/places { Pitcher, Seat, most_pitchers }
-import ../rules/shrew { Shrew, Visit, patience }
+import ../rules/shrew { Shrew, Visit }
 import ../scene/dial { Dial }
 
 pub view Dock() {
@@ -66,7 +66,7 @@ view Guest(shrew: Shrew, now: Int) {
     <strong style.color={shrew.name.color}>{shrew.name.label}</strong>
     <small>{prospects(shrew, visit, now)}</small>
   </span>
-  <span class="patience" style.width="{100 - visit.dry_ticks * 100 / patience}%"></span>
+  <span class="patience" style.width="{100 - visit.dry_ticks * 100 / visit.patience()}%"></span>
 }
 
 fn prospects(shrew: Shrew, visit: Visit, now: Int) -> Text {

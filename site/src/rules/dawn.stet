@@ -1,13 +1,17 @@
 // All that a day starts from. A single day, like the first of a season, has only its seed.
 import ./cast { Name }
+import ./growth { Growth }
 import ./memory { Memory }
 import ./places { Site }
 
 // These are in the order of the shrews' names.
 pub type Memories = List<Memory> where it.size == Name.all.size
 
-// This is what the plants have gained before today. `caught` is the player's catch.
-pub data Gains { caught: Size = 0 }
+// One rival has a spurt on each of a season's three nights.
+pub type Spurts = List<Site> where it.size <= 3
+
+// This is what the plants have gained before today. `caught` and `growths` are the player's.
+pub data Gains { caught: Size = 0, growths: List<Growth> = [], spurts: Spurts = [] }
 
 pub data Dawn {
   seed: Int,
@@ -20,3 +24,10 @@ pub data Dawn {
 pub fn Gains.head_start(self, site: Site) -> Size {
   if site == :yours { @caught } else { 0 }
 }
+
+// No rival ever has one of the player's growths.
+pub fn Gains.has(self, site: Site, growth: Growth) -> Bool {
+  site == :yours and @growths.has(growth)
+}
+
+pub fn Gains.spurts_of(self, site: Site) -> Size { @spurts.count(grown => grown == site) }

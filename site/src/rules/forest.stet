@@ -28,8 +28,8 @@ pub type Forest {
   claim laws.are_seated_apart(@shrews)
   // Every lick that a plant has lost is credited to a shrew's visit there, and no other is.
   claim every site: Site { @supplies[Int(site)].licked == laws.credited(@shrews, site) }
-  // A guest whose patience has run out has always left.
-  claim every shrew in @shrews { laws.has_patience_left(shrew) }
+  // A guest whose patience has run out has always left, and only your guests feel your growths.
+  claim every shrew in @shrews { laws.is_a_proper_guest(shrew, @dawn.gains) }
   // No shrew ever sits on a bud.
   claim every shrew in @shrews {
     if shrew.doing.seat() is some(seat) {
@@ -62,7 +62,7 @@ pub fn Forest.at(dawn: Dawn) -> Forest {
   Forest {
     dawn,
     shrews: Name.all.map(name => Shrew(name, memory: dawn.memories[Int(name)])),
-    supplies: Site.all.map(site => plant.first_supply(site)),
+    supplies: Site.all.map(site => plant.first_supply(site, dawn.gains)),
     dice: Dice(dawn.seed, days_gone: dawn.days_gone),
   }
 }
@@ -127,7 +127,7 @@ pub fn Forest.step(edit self, held: [Int]) {
     before = old @supply(site)
     room = before.capacity - before.reserve
     @supply(site).brewed
-      == before.brewed + min(plant.brew_rate(site, old @earned_in_all(site)), room)
+      == before.brewed + min(plant.brew_rate(site, old @earned_in_all(site), @dawn.gains), room)
   }
 
   // Nectar that has been licked up never comes back, so a plant that's licked ends up with less.
@@ -139,7 +139,8 @@ pub fn Forest.step(edit self, held: [Int]) {
 
   // A lid gains just what's oozed on it, and loses just a lick to the shrew that's sitting on it.
   claim every seat: Seat {
-    filled = lid_after_flow(old @supply(seat.site), seat, old @earned_in_all(seat.site), held)
+    filled =
+      lid_after_flow(old @supply(seat.site), seat, old @earned_in_all(seat.site), @dawn.gains, held)
     @supply(seat.site).lids[seat.pitcher]
       == laws.after_licking(filled, laws.is_taken(old @shrews, seat))
   }
@@ -154,8 +155,13 @@ pub fn Forest.step(edit self, held: [Int]) {
   // A guest stays, or leaves with its visit on record, by what's on its own lid.
   claim every i, before in old @shrews {
     is_wet = before.doing.seat() is some(seat)
-      and lid_after_flow(old @supply(seat.site), seat, old @earned_in_all(seat.site), held)
-        >= nectar.lick
+      and lid_after_flow(
+        old @supply(seat.site),
+        seat,
+        old @earned_in_all(seat.site),
+        @dawn.gains,
+        held,
+      ) >= nectar.lick
     laws.keeps_its_visits(before, @shrews[i], is_wet)
   }
 
@@ -199,6 +205,6 @@ pub fn Forest.step(edit self, held: [Int]) {
   earnings = Site.all.map(site => @earned_in_all(site))
   @now += 1
   @dice = @dice.thrown(@shrews.size)
-  turns.run_plants(edit @supplies, earnings, held)
-  turns.run_shrews(edit @shrews, edit @supplies, @now, earnings, @dice.rolls)
+  turns.run_plants(edit @supplies, earnings, @dawn.gains, held)
+  turns.run_shrews(edit @shrews, edit @supplies, @now, earnings, @dawn.gains, @dice.rolls)
 }

@@ -1,4 +1,5 @@
-import ./growth
+import ./dawn { Gains }
+import ./growth { Growth }
 import ./nectar
 import ./players { Style, play_day }
 import ./ticks
@@ -138,6 +139,21 @@ test "the fastest brewer can't keep its last guest for ever" {
   }
 
   expect forest.now > ticks.dusk + 70 * ticks.per_second
+}
+
+test "the day ends even when you and a rival have grown all that you can" {
+  gains = Gains { caught: 90, growths: Growth.all, spurts: [:lowii, :lowii, :lowii] }
+  var forest = Forest.at(Dawn { seed: 5, days_gone: 3, gains })
+  while forest.now < ticks.dusk or not has_guest(forest) { forest.step([]) }
+  expect forest.supply(:yours).reserve == 30 * nectar.drop
+
+  // A full well lasts for 300 seconds, if it loses 10 and gains 9 at each tick.
+  while not forest.is_over() {
+    expect forest.now < ticks.dusk + 360 * ticks.per_second
+    forest.step([0])
+  }
+
+  expect forest.now > ticks.dusk + 300 * ticks.per_second
 }
 
 test "a pitcher that hasn't grown can't ooze" {

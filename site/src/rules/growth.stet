@@ -32,6 +32,14 @@ pub table brew_rate(pitchers: Int) -> Amount {
 
 expect [0, 1, 2, 5, 6, 11, 12, 99].map(earned => pitcher_count(earned)) == [1, 1, 2, 2, 3, 3, 4, 4]
 
+// These are bought on the nights of a season.
+pub table Growth | label: Str     | price: u8 | effect: Str {
+  rich_sap       | "Rich sap"     | 15        | "You brew 0.1 drop a second faster."
+  deep_well      | "Deep well"    | 20        | "You hold 30 drops."
+  sweet_nectar   | "Sweet nectar" | 25        | "Licks count double in a shrew's memory, up to five drops a visit."
+  soft_rim       | "Soft rim"     | 30        | "Your guests put up with 2.0 dry seconds."
+}
+
 // This goes up by one with each new pitcher, and once more with the day's flower.
 pub fn stage(before_today: Size, today: Size) -> Int {
   pitcher_count(before_today + today) + (if today >= flower_price { 1 } else { 0 })

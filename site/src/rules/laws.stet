@@ -1,8 +1,8 @@
 // The terms in which the rules of a whole tick are stated. Only claims use them.
-import ./dawn { Dawn }
+import ./dawn { Dawn, Gains }
 import ./nectar { Nectar }
 import ./places { Place, Seat, Site, distance, nearest_bush }
-import ./shrew { Shrew, Visit, longest_wait, meal_time, patience }
+import ./shrew { Shrew, Visit, longest_wait, meal_time }
 import ./ticks
 import ./trip { speed }
 
@@ -77,7 +77,7 @@ pub spec fn keeps_its_visits(before: Shrew, after: Shrew, is_wet: Bool) -> Bool 
       and after.visits == before.visits
   }
 
-  if visit.dry_ticks + 1 < patience {
+  if visit.dry_ticks + 1 < visit.patience() {
     return after.doing is :seated(longer)
       and is_visit(longer, visit, visit.licks, visit.dry_ticks + 1)
       and after.visits == before.visits
@@ -85,19 +85,27 @@ pub spec fn keeps_its_visits(before: Shrew, after: Shrew, is_wet: Bool) -> Bool 
 
   after.doing is :running(_)
     and after.visits.last() is some(whole)
-    and is_visit(whole, visit, visit.licks, patience)
+    and is_visit(whole, visit, visit.licks, visit.patience())
     and after.visits == before.visits + [whole]
 }
 
 spec fn is_visit(visit: Visit, begun: Visit, licks: Int, dry_ticks: Int) -> Bool {
   visit.seat == begun.seat
     and visit.since == begun.since
+    and visit.is_sweet == begun.is_sweet
+    and visit.is_soft == begun.is_soft
     and visit.licks == licks
     and visit.dry_ticks == dry_ticks
 }
 
-pub spec fn has_patience_left(shrew: Shrew) -> Bool {
-  if shrew.doing is :seated(visit) { visit.dry_ticks < patience } else { true }
+// A guest has patience left. Its nectar is sweet, and its rim soft, just if it's at your plant and
+// you had that growth at dawn.
+pub spec fn is_a_proper_guest(shrew: Shrew, gains: Gains) -> Bool {
+  :seated(visit) = shrew.doing else return true
+  is_yours = visit.seat.site == :yours
+  visit.dry_ticks < visit.patience()
+    and visit.is_sweet == (is_yours and gains.growths.has(:sweet_nectar))
+    and visit.is_soft == (is_yours and gains.growths.has(:soft_rim))
 }
 
 pub spec fn has_wet_lid(shrew: Shrew, supplies: [Nectar]) -> Bool {

@@ -2,7 +2,6 @@
 import ./dawn { Dawn }
 import ./forest { Forest }
 import ./places { Seat }
-import ./shrew { patience }
 
 pub type Style = idle | never_lets_go | feeds_everyone | choosy | frugal
 
@@ -19,7 +18,7 @@ fn wants_to_ooze(forest: Forest, style: Style, pitcher: Int) -> Bool {
     :never_lets_go | :feeds_everyone => true
     :choosy => left <= 100
     :frugal => left <= 130
-      and left >= patience - visit.dry_ticks
+      and left >= visit.patience() - visit.dry_ticks
       and not forest.supply(:yours).is_wet(pitcher)
   }
 }

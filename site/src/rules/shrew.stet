@@ -1,6 +1,7 @@
 // One shrew's day. It eats a berry, tours the pitcher plants until that has dropped, and goes back
 // for another.
 import ./cast { Name }
+import ./dawn { Gains }
 import ./gut { Dropping, Gut, Landing }
 import ./memory { Memory }
 import ./nectar { Nectar }
@@ -8,15 +9,26 @@ import ./places { Bush, Place, Seat, Site, nearest_bush }
 import ./ticks
 import ./trip { Trip }
 
-// In the whole of one visit, a shrew puts up with a dry lid for this many ticks.
-pub const patience = 28
-
 // A shrew waits this long at a plant whose pitchers are all taken.
 pub const longest_wait = 30
 
 pub const meal_time = 20
 
-pub data Visit { seat: Seat, since: Int, licks: Size = 0, dry_ticks: Size = 0 }
+// `is_sweet` and `is_soft` are what the shrew finds of the nectar and the rim, once it has sat
+// down.
+pub data Visit {
+  seat: Seat,
+  since: Int,
+  is_sweet: Bool,
+  is_soft: Bool,
+  licks: Size = 0,
+  dry_ticks: Size = 0,
+}
+
+// In the whole of one visit, a shrew puts up with a dry lid for this many ticks.
+pub fn Visit.patience(self) -> Int {
+  if @is_soft { 40 } else { 28 }
+}
 
 pub type Activity =
   | asleep
@@ -74,7 +86,8 @@ spec fn impression(woke_with: Memory, visits: [Visit], site: Site) -> Int? {
   latest = visits.last() else return woke_with.recall(site)
   earlier = impression(woke_with, visits[..visits.size - 1], site)
   if latest.seat.site != site { return earlier }
-  (expected, given) = (earlier else memory.hope, min(latest.licks, memory.greatest_reward))
+  worth = if latest.is_sweet { 2 } else { 1 }
+  (expected, given) = (earlier else memory.hope, min(worth * latest.licks, memory.greatest_reward))
   if given > expected { (expected + given) / 2 } else { (3 * expected + given) / 4 }
 }
 
@@ -123,7 +136,10 @@ pub fn Shrew.digest(edit self, now: Int) {
   @gut.digest(now, @landing(now))
 }
 
-pub fn Shrew.sit(edit self, seat: Seat, now: Int) { @doing = :seated(Visit { seat, since: now }) }
+pub fn Shrew.sit(edit self, seat: Seat, now: Int, gains: Gains) {
+  (is_sweet, is_soft) = (gains.has(seat.site, :sweet_nectar), gains.has(seat.site, :soft_rim))
+  @doing = :seated(Visit { seat, since: now, is_sweet, is_soft })
+}
 
 // A seated shrew licks its lid, or else loses a little of its patience.
 pub fn Shrew.feed(edit self, edit supply: Nectar) {
@@ -142,7 +158,11 @@ pub fn Shrew.feed(edit self, edit supply: Nectar) {
 // The shrew starts its next activity, if it has finished this one. It's shown none of the plants.
 pub fn Shrew.move_on(edit self, now: Int, roll: Size) {
   claim if old @doing is :seated(visit) {
-    if visit.dry_ticks < patience { identical(self, old self) } else { @doing is :running(_) }
+    if visit.dry_ticks < visit.patience() {
+      identical(self, old self)
+    } else {
+      @doing is :running(_)
+    }
   }
 
   // A memory changes only as the shrew leaves that very plant.
@@ -158,7 +178,7 @@ pub fn Shrew.move_on(edit self, now: Int, roll: Size) {
       @gut.eat(now)
     }
     :waiting(site, since) if now >= since + longest_wait => @set_off(:plant(site), now, roll)
-    :seated(visit) if visit.dry_ticks >= patience => @leave(visit, now, roll)
+    :seated(visit) if visit.dry_ticks >= visit.patience() => @leave(visit, now, roll)
     else => return
   }
 }
@@ -175,7 +195,7 @@ fn Shrew.arrive(edit self, trip: Trip, now: Int) {
 }
 
 fn Shrew.leave(edit self, visit: Visit, now: Int, roll: Size) {
-  @memory.record(visit.seat.site, visit.licks)
+  @memory.record(visit.seat.site, if visit.is_sweet { 2 * visit.licks } else { visit.licks })
   @visits.push(visit)
   @set_off(:plant(visit.seat.site), now, roll)
 }

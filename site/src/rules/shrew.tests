@@ -1,3 +1,5 @@
+import ./accounts
+
 const your_seat = Seat { site: :yours, pitcher: 0 }
 
 fn live_through(edit shrew: Shrew, edit supply: Nectar, from: Int, to: Int) {
@@ -12,7 +14,7 @@ fn live_through(edit shrew: Shrew, edit supply: Nectar, from: Int, to: Int) {
 fn seated_pip(at: Int) -> Shrew {
   var pip = Shrew(:pip), supply = Nectar(0, 0)
   live_through(edit pip, edit supply, 1, 40)
-  pip.sit(your_seat, at)
+  pip.sit(your_seat, at, Gains {})
   pip
 }
 
@@ -62,4 +64,33 @@ test "a shrew that gets no seat moves on, and learns nothing" {
   live_through(edit pip, edit supply, 1, 170)
   expect pip.trips.count(trip => trip.to is :plant(_)) == 2
   expect Site.all.all(site => pip.memory.recall(site) is none)
+}
+
+// Pip expects 1.0 drop of this plant, sits down on it at tick 50, and is followed until it leaves.
+fn pip_after_visit(site: Site, licks: Int, gains: Gains) -> Shrew {
+  var memory = Memory()
+  memory.record(site, 5)
+  expect memory.recall(site) == 20
+
+  var pip = Shrew(:pip, memory: memory), supply = puddle(licks)
+  live_through(edit pip, edit supply, 1, 40)
+  pip.sit(Seat { site, pitcher: 0 }, 50, gains)
+  for now in 51..400 {
+    if pip.visits.is_empty() { live_through(edit pip, edit supply, now, now) }
+  }
+
+  pip
+}
+
+test "Sweet nectar doubles a lick in the memory, up to five drops, and only at your plant" {
+  (site, licks, expected) = each((Site.yours, 30, 40), (Site.yours, 80, 60), (Site.rajah, 30, 25))
+  pip = pip_after_visit(site, licks, Gains { growths: [:sweet_nectar] })
+  expect pip.memory.recall(site) == expected
+  expect accounts.account_of(pip).licks == (if site == :yours { licks } else { 0 })
+}
+
+test "with Soft rim, a dry guest leaves you after 2.0 seconds, and a rival still after 1.4" {
+  (site, stay) = each((Site.yours, 40), (Site.lowii, 28))
+  pip = pip_after_visit(site, 0, Gains { growths: [:soft_rim] })
+  expect pip.doing is :running(trip) and trip.starts_at == 50 + stay
 }

@@ -1,23 +1,24 @@
 // The two halves of a tick, in which each plant has a turn and then each shrew does. `supplies` and
 // `earnings` have an item for each plant. The claims here are the steps to those of `Forest.step`.
+import ./dawn { Gains }
 import ./laws
 import ./nectar { Nectar }
 import ./places { Pitcher, Seat, Site }
 import ./plant { is_open, lid_after_flow }
 import ./shrew { Shrew }
 
-pub fn run_plants(edit supplies: [Nectar], earnings: [Size], held: [Int]) {
+pub fn run_plants(edit supplies: [Nectar], earnings: [Size], gains: Gains, held: [Int]) {
   proved require earnings.size == Site.all.size and supplies.size == Site.all.size
   claim every site: Site {
     (before, after) = (old supplies[Int(site)], supplies[Int(site)])
     room = before.capacity - before.reserve
-    after.brewed == before.brewed + min(plant.brew_rate(site, earnings[Int(site)]), room)
+    after.brewed == before.brewed + min(plant.brew_rate(site, earnings[Int(site)], gains), room)
       and after.licked == before.licked
   }
 
   claim every seat: Seat {
     (before, after) = (old supplies[Int(seat.site)], supplies[Int(seat.site)])
-    after.lids[seat.pitcher] == lid_after_flow(before, seat, earnings[Int(seat.site)], held)
+    after.lids[seat.pitcher] == lid_after_flow(before, seat, earnings[Int(seat.site)], gains, held)
   }
 
   claim every pitcher: Pitcher {
@@ -27,7 +28,7 @@ pub fn run_plants(edit supplies: [Nectar], earnings: [Size], held: [Int]) {
   }
 
   for site in Site.all {
-    plant.flow(edit supplies[Int(site)], site, earnings[Int(site)], held)
+    plant.flow(edit supplies[Int(site)], site, earnings[Int(site)], gains, held)
   }
 }
 
@@ -36,19 +37,20 @@ pub fn run_shrews(
   edit supplies: [Nectar],
   now: Int,
   earnings: [Size],
+  gains: Gains,
   rolls: [Size],
 ) {
   proved require earnings.size == Site.all.size and supplies.size == Site.all.size
   proved require rolls.size == shrews.size
   proved require laws.are_seated_apart(shrews)
-  proved require every shrew in shrews { laws.has_patience_left(shrew) }
+  proved require every shrew in shrews { laws.is_a_proper_guest(shrew, gains) }
   proved require every shrew in shrews { laws.is_on_time(shrew, now - 1) }
   proved require every shrew in shrews { is_on_open_seat(shrew, earnings) }
 
   // These are about the seats.
   claim laws.are_seated_apart(shrews)
   claim every shrew in shrews {
-    is_on_open_seat(shrew, earnings) and laws.has_patience_left(shrew)
+    is_on_open_seat(shrew, earnings) and laws.is_a_proper_guest(shrew, gains)
   }
 
   claim every i in 0..shrews.size {
@@ -92,7 +94,7 @@ pub fn run_shrews(
     invariant every i in index..shrews.size { identical(shrews[i], old shrews[i]) }
     invariant laws.are_seated_apart(shrews)
     invariant every shrew in shrews {
-      is_on_open_seat(shrew, earnings) and laws.has_patience_left(shrew)
+      is_on_open_seat(shrew, earnings) and laws.is_a_proper_guest(shrew, gains)
     }
 
     invariant every i in 0..index {
@@ -129,7 +131,7 @@ pub fn run_shrews(
     }
 
     vacancy = find_vacancy(shrews, index, earnings)
-    take_turn(edit shrews[index], edit supplies, now, vacancy, rolls[index])
+    take_turn(edit shrews[index], edit supplies, now, vacancy, gains, rolls[index])
   }
 }
 
@@ -170,11 +172,18 @@ fn find_vacancy(shrews: [Shrew], index: Int, earnings: [Size]) -> Seat? {
   none
 }
 
-fn take_turn(edit shrew: Shrew, edit supplies: [Nectar], now: Int, vacancy: Seat?, roll: Size) {
+fn take_turn(
+  edit shrew: Shrew,
+  edit supplies: [Nectar],
+  now: Int,
+  vacancy: Seat?,
+  gains: Gains,
+  roll: Size,
+) {
   proved require supplies.size == Site.all.size
   proved require if vacancy is some(seat) { shrew.is_waiting_at(seat.site) }
-  proved require laws.has_patience_left(shrew)
-  claim laws.has_patience_left(shrew)
+  proved require laws.is_a_proper_guest(shrew, gains)
+  claim laws.is_a_proper_guest(shrew, gains)
   claim identical(shrew.woke_with, old shrew.woke_with)
   claim if vacancy is some(seat) { shrew.doing.seat() == seat }
   claim laws.keeps_its_meals(old shrew, shrew, now)
@@ -201,6 +210,6 @@ fn take_turn(edit shrew: Shrew, edit supplies: [Nectar], now: Int, vacancy: Seat
 
   shrew.digest(now)
   if shrew.doing.seat() is some(seat) { shrew.feed(edit supplies[Int(seat.site)]) }
-  if vacancy is some(seat) { shrew.sit(seat, now) }
+  if vacancy is some(seat) { shrew.sit(seat, now, gains) }
   shrew.move_on(now, roll)
 }
