@@ -33,7 +33,7 @@ pub table brew_rate(pitchers: Int) -> Amount {
 expect [0, 1, 2, 5, 6, 11, 12, 99].map(earned => pitcher_count(earned)) == [1, 1, 2, 2, 3, 3, 4, 4]
 
 // These are bought on the nights of a season.
-pub table Growth | label: Str     | price: u8 | effect: Str {
+pub table Growth | label: Str     | cost: Int | effect: Str {
   rich_sap       | "Rich sap"     | 15        | "You brew 0.1 drop a second faster."
   deep_well      | "Deep well"    | 20        | "You hold 30 drops."
   sweet_nectar   | "Sweet nectar" | 25        | "Licks count double in a shrew's memory, up to five drops a visit."

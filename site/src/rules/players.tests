@@ -2,6 +2,7 @@
 import ./dawn { Dawn }
 import ./forest { Forest }
 import ./places { Seat }
+import ./season { Season }
 
 pub type Style = idle | never_lets_go | feeds_everyone | choosy | frugal
 
@@ -29,4 +30,32 @@ pub fn play_from(dawn: Dawn, style: Style) -> Forest {
   var forest = Forest.at(dawn)
   while not forest.is_over() { forest.step(presses(forest, style)) }
   forest
+}
+
+// Plays well but for a lapse, and lets go near the end, in whichever way brings just this catch.
+fn play_to_catch(dawn: Dawn, wanted: Int) -> Forest {
+  for lapse in 0..30 {
+    var forest = Forest.at(dawn)
+    while not forest.is_over() {
+      is_resting = forest.now / 100 == lapse or forest.earned(:yours) >= wanted - lapse % 4
+      forest.step(presses(forest, if is_resting { :idle } else { :frugal }))
+    }
+
+    if forest.earned(:yours) == wanted { return forest }
+  }
+
+  panic("this day can't be made to bring {wanted}")
+}
+
+// Plays the season's next day, to just this catch.
+pub fn catch_in_a_day(edit season: Season, wanted: Int) {
+  season.begin_day()
+  season.end_day(play_to_catch(season.dawn(), wanted))
+}
+
+// Returns a season at the nightfall of the last of these days, with nothing bought.
+pub fn season_of(catches: [Int], seed: Int = 5) -> Season {
+  var season = Season(seed, true)
+  for wanted in catches { catch_in_a_day(edit season, wanted) }
+  season
 }

@@ -1,0 +1,166 @@
+// A season, which is four days and the nights between them.
+import ./dawn { Dawn, Gains, Memories }
+import ./forest { Forest }
+import ./growth { Growth }
+import ./places { Site }
+
+pub const length = 4
+
+// The plant sets seed, and the player wins, with this many droppings in all.
+pub const seed_price = 120
+
+pub type Catches = List<Size> where it.size == Site.all.size
+
+// This is a day as it was at nightfall. `caught` is in the order of the plants.
+pub data Day { caught: Catches, memories: Memories }
+
+// The night after day 1 is night 1.
+pub data Purchase { growth: Growth, night: Int }
+
+// `days` has those that are over. Unless it's night, the next one has begun.
+pub type Season {
+  pub readonly seed: Int,
+  pub readonly has_hints: Bool,
+  pub readonly days: List<Day>,
+  pub readonly purchases: List<Purchase>,
+  pub readonly is_night: Bool,
+}
+  claim if @is_night { 1 <= @days.size <= length } else { @days.size < length }
+  // Every growth has been paid for, and none twice.
+  claim @purchases.sum(bought => bought.growth.cost) <= @days.sum(day => day.caught[0])
+  claim every growth: Growth { @purchases.count(bought => bought.growth == growth) <= 1 }
+  // Nothing changes the seed or the mode, or takes back a day or a growth.
+  claim every method {
+    @seed == old @seed
+      and @has_hints == old @has_hints
+      and @days.size >= old @days.size
+      and @days[..old @days.size] == old @days
+      and every bought in old @purchases { @purchases.has(bought) }
+  }
+
+pub fn Season.new(seed: Int, has_hints: Bool) -> Season {
+  Season { seed, has_hints, days: [], purchases: [], is_night: false }
+}
+
+// This is the day that's being played, or at night the one that has just ended.
+pub fn Season.day_number(self) -> Int {
+  if @is_night { @days.size } else { @days.size + 1 }
+}
+
+pub fn Season.is_finished(self) -> Bool { @days.size == length }
+
+pub fn Season.caught(self, site: Site) -> Size { @days.sum(day => day.caught[Int(site)]) }
+
+pub fn Season.has_set_seed(self) -> Bool {
+  claim result == (@days.size == 4 and @caught(:yours) >= 120)
+
+  @is_finished() and @caught(:yours) >= seed_price
+}
+
+pub fn Season.owns(self, growth: Growth) -> Bool {
+  @purchases.any(bought => bought.growth == growth)
+}
+
+pub fn Season.purse(self) -> Int {
+  claim result >= 0
+  claim result
+    == @caught(:yours) - Growth.all.sum(growth => if @owns(growth) { growth.cost } else { 0 })
+
+  @caught(:yours) - @purchases.sum(bought => bought.growth.cost)
+}
+
+// Returns the rival that caught most, and of those that tie, the first.
+pub fn Day.best_rival(self) -> Site {
+  claim result != :yours
+  claim every rival: Site {
+    (theirs, best) = (@caught[Int(rival)], @caught[Int(result)])
+    rival == :yours or theirs < best or (theirs == best and Int(result) <= Int(rival))
+  }
+
+  var best = Site.lowii
+  for rival in [Site.rajah, Site.macrophylla, Site.ephippiata] {
+    if @caught[Int(rival)] > @caught[Int(best)] { best = rival }
+  }
+
+  best
+}
+
+pub fn Season.gains(self) -> Gains {
+  claim result.caught == @caught(:yours)
+  claim every growth: Growth { result.growths.has(growth) == @owns(growth) }
+
+  // One rival grows after each day but the last.
+  claim result.spurts.size == min(@days.size, 3)
+  claim every i, rival in result.spurts { rival == @days[i].best_rival() }
+
+  Gains {
+    caught: @caught(:yours),
+    growths: @purchases.map(bought => bought.growth),
+    spurts: @days[..min(@days.size, length - 1)].map(day => day.best_rival()),
+  }
+}
+
+// This is the dawn of the first day that isn't over.
+pub fn Season.dawn(self) -> Dawn {
+  claim result.seed == @seed and result.days_gone == @days.size and result.gains == @gains()
+  claim if @days.last() is some(yesterday) {
+    identical(result.memories, yesterday.memories)
+  } else {
+    result == Dawn { seed: @seed }
+  }
+
+  yesterday = @days.last() else return Dawn { seed: @seed }
+  Dawn { seed: @seed, days_gone: @days.size, memories: yesterday.memories, gains: @gains() }
+}
+
+// A forest counts only if it's this season's own day, played to nightfall, and so only once.
+pub fn Season.end_day(edit self, forest: Forest) {
+  spec counts = not old @is_night and forest.is_over() and forest.dawn == old @dawn()
+  claim if not counts { identical(self, old self) }
+  claim if forest.dawn.days_gone != old @days.size { identical(self, old self) }
+  claim if counts {
+    @is_night and @days.size == old @days.size + 1 and @purchases == old @purchases
+  }
+
+  claim if counts {
+    every site: Site { @caught(site) == old @caught(site) + forest.earned(site) }
+  }
+
+  // Every shrew's memories are kept exactly.
+  claim if counts {
+    every i, shrew in forest.shrews { identical(@days[@days.size - 1].memories[i], shrew.memory) }
+  }
+
+  if @is_night or not forest.is_over() or forest.dawn != @dawn() { return }
+  caught = Site.all.map(site => forest.earned(site))
+  @days.push(Day { caught, memories: forest.shrews.map(shrew => shrew.memory) })
+  @is_night = true
+}
+
+pub fn Season.can_buy(self, growth: Growth) -> Bool {
+  @is_night and not @is_finished() and not @owns(growth) and @purse() >= growth.cost
+}
+
+pub fn Season.buy(edit self, growth: Growth) {
+  spec is_sold =
+    old @is_night and old @days.size < 4 and not old @owns(growth) and old @purse() >= growth.cost
+  claim if is_sold {
+    @owns(growth) and @purse() == old @purse() - growth.cost
+  } else {
+    identical(self, old self)
+  }
+
+  claim every other: Growth { other == growth or @owns(other) == old @owns(other) }
+
+  // Spending never lowers the catch that opens the pitchers, or touches a shrew's memory.
+  claim identical(@days, old @days) and @is_night == old @is_night
+
+  if @can_buy(growth) { @purchases.push(Purchase { growth, night: @days.size }) }
+}
+
+pub fn Season.begin_day(edit self) {
+  claim identical(@days, old @days) and identical(@purchases, old @purchases)
+  claim @is_night == @is_finished()
+
+  if not @is_finished() { @is_night = false }
+}
