@@ -6,6 +6,7 @@ import ./laws
 import ./nectar { Nectar }
 import ./places { Pitcher, Seat, Site }
 import ./plant { is_open, lid_after_flow }
+import ./presses { Press }
 import ./shrew { Shrew }
 import ./ticks
 import ./turns
@@ -14,6 +15,7 @@ pub type Forest {
   pub readonly dawn: Dawn,
   pub readonly now: Int = 0,
   pub readonly shrews: List<Shrew>,
+  pub readonly pressed: List<Press> = [],
   supplies: List<Nectar>,
   dice: Dice,
 }
@@ -203,6 +205,7 @@ pub fn Forest.step(edit self, held: [Int]) {
   }
 
   earnings = Site.all.map(site => @earned_in_all(site))
+  presses.record(edit @pressed, @now, held)
   @now += 1
   @dice = @dice.thrown(@shrews.size)
   turns.run_plants(edit @supplies, earnings, @dawn.gains, held)

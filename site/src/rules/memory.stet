@@ -1,5 +1,6 @@
 // What a shrew remembers of the plants, and how it chooses between them. Nothing here can see a
 // real plant, so a choice can only come from distances and from the shrew's own visits.
+import json { Json }
 import ./places { Distance, Place, Site, distance }
 
 // A reward is counted in licks. No shrew is any more impressed by a visit beyond this many.
@@ -13,6 +14,7 @@ const curiosity = 6
 
 pub type Reward = Int where 0 <= it <= greatest_reward
 pub type Memory { rewards: Map<Site, Reward> = Map() }
+pub Memory is Json
 
 pub fn Memory.new() -> Memory {
   claim every site: Site { result.recall(site) is none }

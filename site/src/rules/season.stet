@@ -1,8 +1,10 @@
 // A season, which is four days and the nights between them.
+import json { Json }
 import ./dawn { Dawn, Gains, Memories }
 import ./forest { Forest }
 import ./growth { Growth }
 import ./places { Site }
+import ./presses { Press }
 
 pub const length = 4
 
@@ -12,7 +14,7 @@ pub const seed_price = 120
 pub type Catches = List<Size> where it.size == Site.all.size
 
 // This is a day as it was at nightfall. `caught` is in the order of the plants.
-pub data Day { caught: Catches, memories: Memories }
+pub data Day { caught: Catches, memories: Memories, presses: List<Press> }
 
 // The night after day 1 is night 1.
 pub data Purchase { growth: Growth, night: Int }
@@ -37,6 +39,12 @@ pub type Season {
       and @days[..old @days.size] == old @days
       and every bought in old @purchases { @purchases.has(bought) }
   }
+
+pub Season is Json
+
+pub proof fn reads_back(season: Season) {
+  claim json.try_decode<Season>(json.encode(season)) == season
+}
 
 pub fn Season.new(seed: Int, has_hints: Bool) -> Season {
   Season { seed, has_hints, days: [], purchases: [], is_night: false }
@@ -133,7 +141,8 @@ pub fn Season.end_day(edit self, forest: Forest) {
 
   if @is_night or not forest.is_over() or forest.dawn != @dawn() { return }
   caught = Site.all.map(site => forest.earned(site))
-  @days.push(Day { caught, memories: forest.shrews.map(shrew => shrew.memory) })
+  memories = forest.shrews.map(shrew => shrew.memory)
+  @days.push(Day { caught, memories, presses: forest.pressed })
   @is_night = true
 }
 

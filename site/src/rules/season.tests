@@ -43,13 +43,16 @@ test "a catch of 34 buys only one of them" {
   expect season.purse() == 19 and not season.owns(:deep_well)
 }
 
+fn day_of(caught: Catches) -> Day {
+  Day { caught, memories: Dawn { seed: 0 }.memories, presses: [] }
+}
+
 test "the day's best rival grows, or the first of those that tie, whoever leads the season" {
-  memories = Dawn { seed: 0 }.memories
-  days = [Day { caught: [30, 20, 1, 1, 1], memories }, Day { caught: [30, 5, 8, 8, 3], memories }]
+  days = [day_of([30, 20, 1, 1, 1]), day_of([30, 5, 8, 8, 3])]
   season = Season { seed: 0, has_hints: true, days, purchases: [], is_night: true }
   expect season.gains().spurts == [:lowii, :rajah]
-  expect Day { caught: [9, 0, 0, 0, 0], memories }.best_rival() == :lowii
-  expect Day { caught: [0, 1, 1, 2, 2], memories }.best_rival() == :macrophylla
+  expect day_of([9, 0, 0, 0, 0]).best_rival() == :lowii
+  expect day_of([0, 1, 1, 2, 2]).best_rival() == :macrophylla
 }
 
 test "120 in all sets seed, whatever was spent, and then the season is over" {
