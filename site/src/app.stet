@@ -1,10 +1,11 @@
+import widgets/dialog
 import ./controls
 import ./game
 import ./panels/coach { Coach }
 import ./panels/dock { Dock }
 import ./panels/handles { Handles }
 import ./panels/notebook { Notebook }
-import ./panels/report { Report }
+import ./panels/report { MainButton, Report }
 import ./panels/top_bar { TopBar }
 import ./panels/welcome { Welcome }
 import ./scene/scene { Scene }
@@ -30,6 +31,7 @@ view Page() {
     </div>
     <Dock/>
     if game.phase == :demonstration { <Welcome/> } else { <Notebook/> }
+    <dialog.ConfirmDialog/>
   </main>
 }
 
@@ -48,7 +50,7 @@ view PauseCard() {
   <section class="stage-card" aria-label="Paused">
     <h2>"Paused"</h2>
     <button class="primary" autofocus on.click={game.toggle_pause()}>"Carry on"</button>
-    <button on.click={game.start()}>"Start again"</button>
+    <button on.click={game.start_again()}>"Start again"</button>
   </section>
 }
 
@@ -59,7 +61,7 @@ view Nightfall() {
     <Report forest={game.forest} on.close={@shows_report = false}/>
   } else {
     <section class="stage-card" aria-label="Nightfall">
-      <button class="primary" autofocus on.click={game.start()}>"Play another day"</button>
+      <MainButton autofocus/>
       <button on.click={@shows_report = true}>"See the report"</button>
     </section>
   }

@@ -1,10 +1,12 @@
-// The day that's being played, and the loop that moves it on.
+// The day that's being played, the season that it may be part of, and the loop that moves it on.
 import router
 import ./controls
 import ./rules/cues
 import ./rules/forest { Forest }
 import ./rules/opening
 import ./rules/outlook
+import ./rules/replay
+import ./rules/season { Season }
 import ./rules/ticks
 import ./saved
 import ./sound
@@ -21,7 +23,11 @@ pub var phase = Phase.demonstration
 pub var forest = new_demonstration()
 pub var is_new_best = false
 
-// This is fixed when a day starts, so that a record is always set in the mode that was played.
+// This is none in a single day.
+pub var season: Season? = none
+
+// This is fixed when a day or a season starts, so that a record is always set in the mode that was
+// played.
 pub var has_hints = true
 
 var spare_ms = 0.0
@@ -44,14 +50,61 @@ fn new_demonstration() -> Forest {
   morning
 }
 
+// An address such as "?seed=7" always gives the same day.
+fn choose_seed() -> Int {
+  router.query("seed")?.to_int() else opening.first_good_seed(Random.below(1_000_000))
+}
+
 pub fn start() {
-  // An address such as "?seed=7" always gives the same day.
-  seed = router.query("seed")?.to_int() else opening.first_good_seed(Random.below(1_000_000))
-  @forest = Forest(seed)
-  @has_hints = not saved.is_naturalist
+  @season = none
+  show(Forest(choose_seed()))
+}
+
+pub fn start_season() {
+  fresh = Season(choose_seed(), not saved.is_naturalist)
+  saved.set_season(fresh)
+  @season = fresh
+  start_again()
+}
+
+pub fn continue_season() {
+  saved.read_season_again()
+  left = saved.unfinished_season else return
+  @season = left
+  show(replay.resume(left) else panic("a season is saved or read only if it can be resumed"))
+}
+
+pub fn start_next_day() {
+  change_season(it => it.begin_day())
+  start_again()
+}
+
+// A season's day goes back to its own dawn, and a single day gives way to a new one.
+pub fn start_again() {
+  if @season is some(current) { show(Forest.at(current.dawn())) } else { start() }
+}
+
+pub fn go_to_opening_page() {
+  @season = none
+  @forest = new_demonstration()
+  @has_hints = true
+  enter(:demonstration)
+}
+
+fn show(day: Forest) {
+  @forest = day
+  @has_hints = @season?.has_hints else (not saved.is_naturalist)
+  @is_new_best = false
   @spare_ms = 0.0
   Window.scroll_into_view("top")
-  enter(:playing)
+  enter(if day.is_over() { :over } else { :playing })
+}
+
+fn change_season(change: fn(edit Season)) {
+  var next = copy (@season else return)
+  change(edit next)
+  saved.set_season(next)
+  @season = next
 }
 
 pub fn toggle_pause() {
@@ -105,6 +158,10 @@ fn advance(ms: F64) {
 fn end_day() {
   if @phase == :demonstration {
     @forest = new_demonstration()
+  } else if @season is not none {
+    day = @forest
+    change_season(it => it.end_day(day))
+    enter(:over)
   } else {
     @is_new_best = saved.record_catch(@earned, @has_hints)
     enter(:over)

@@ -1,4 +1,8 @@
+import json
 import test_tabs { BrowserTab, css, open_tab, wait }
+import ./rules/cast { Name }
+import ./rules/places { Site }
+import ./rules/season { Season }
 
 // On this day, Pip eats at 1.95 s and sits on the first pitcher at 3.4 s. Its meal drops at 8.95 s.
 pub const known_day = "/?seed=5"
@@ -9,6 +13,36 @@ pub fn open_game() -> BrowserTab {
   tab.click("Mute")
   tab.click("Open for the day")
   tab
+}
+
+// Opens the page on another seed than the season's, and continues the season from its save.
+pub fn open_season(saved: Season) -> BrowserTab {
+  tab = open_tab("/?seed=77")
+  tab.store(:local, "settings", `{"is_muted":true}`)
+  tab.store(:local, "season", json.encode(saved))
+  continue_season(tab)
+  tab
+}
+
+pub fn continue_season(tab: BrowserTab) {
+  tab.reload()
+  tab.set_frame_rate(4)
+  tab.click("Continue the season")
+}
+
+pub fn wait_for_nightfall(tab: BrowserTab) {
+  for _ in 0..60 {
+    if tab.count(css(".phase-playing")) == 1 { wait(5s) }
+  }
+
+  expect tab.count(css(".phase-playing")) == 0
+}
+
+// Returns every bar and question mark in the field notes.
+pub fn memories_shown(tab: BrowserTab) -> List<Text> {
+  Name.all.flat_map(name => {
+    Site.all.map(site => tab.name_of(css("#notes-{name.name} .plant-{site.name}")))
+  })
 }
 
 pub fn is_oozing(tab: BrowserTab) -> Bool { tab.count(css(".ooze[aria-pressed=true]")) > 0 }

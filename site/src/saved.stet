@@ -1,6 +1,8 @@
 // What's kept in the browser from one visit to the next.
 import json { Json }
 import storage
+import ./rules/replay
+import ./rules/season { Season }
 
 data Records { best: Size = 0, best_as_naturalist: Size = 0 }
 Records is Json
@@ -10,6 +12,7 @@ Settings is Json
 
 live records = storage.slot("records", Records {})
 live settings = storage.slot("settings", Settings {})
+live latest_season = storage.slot<Season?>("season", none, from_text: read_season)
 
 // A naturalist plays without hints, and has only the seconds on each dial to go by.
 pub live is_naturalist = @settings.value.is_naturalist
@@ -33,3 +36,15 @@ pub fn record_catch(earned: Size, has_hints: Bool) -> Bool {
     is_best
   })
 }
+
+fn read_season(text: Str) -> Season?? { some(try replay.read(text)) }
+
+pub live unfinished_season = if @latest_season.value is some(latest) and not latest.is_finished() {
+  some(latest)
+} else {
+  none
+}
+
+pub fn read_season_again() { @latest_season.read_again() }
+
+pub fn set_season(next: Season) { @latest_season.set(next) }

@@ -25,6 +25,8 @@ body { background: var(--night) }
 .progress .bar { position: relative; flex: 1 }
 .progress .bar > div { background: linear-gradient(#c3d955, #8fba45); transition: width 0.4s }
 .progress i { position: absolute; top: 0; width: 3px; height: 100%; background: var(--night) }
+.top-bar div:has(> .season) > p { line-height: 1.1 }
+.top-bar .season { color: var(--sage); font-size: 0.8rem }
 .goal { display: flex; align-items: center; gap: 5px; color: var(--sage) }
 .goal.reached { color: #ff9eaa; font-weight: 700 }
 

@@ -3,6 +3,9 @@
 .welcome { display: grid; align-content: start; gap: 14px; padding-inline: 22px; font-size: 0.95rem }
 .welcome h2 { color: var(--nectar); font-size: 1.75rem; line-height: 1.15 }
 .welcome button { height: 50px; font-size: 1.1rem; font-weight: 700 }
+.season-choices { display: grid; gap: 8px }
+.season-choices button { height: 42px; font-size: 1rem }
+.season-choices p { color: var(--sage); font-size: 0.85rem; line-height: 1.35 }
 .best { color: var(--sage) }
 .welcome ul { display: grid; gap: 14px; margin: 4px 0 0; padding: 0; list-style: none }
 .welcome li { display: flex; gap: 12px; margin: 0; color: var(--sage); line-height: 1.4 }

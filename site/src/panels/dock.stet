@@ -52,7 +52,12 @@ view OozeButton(pitcher: Pitcher) {
       } else if @is_grown {
         <span><strong>"Vacant"</strong><small>"Hold to ooze"</small></span>
       } else {
-        <span><strong>"Bud"</strong><small>"Opens at {growth.price(pitcher)}"</small></span>
+        <span>
+          <strong>"Bud"</strong>
+          <small>
+            "Opens at {growth.price(pitcher)}" if game.season is not none { " in all" }
+          </small>
+        </span>
       }
     </span>
   </button>

@@ -1,4 +1,4 @@
-// Chooses whether the next day is played with hints.
+// Chooses whether the next single day or season is played with hints.
 import ../saved
 
 pub view ModeSwitch() {

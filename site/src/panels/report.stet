@@ -6,9 +6,11 @@ import ../rules/accounts { Account, Verdict }
 import ../rules/forest { Forest }
 import ../rules/growth
 import ../rules/nectar
+import ../rules/season
 import ../saved
 import ./mode_switch { ModeSwitch }
 import ./race { Race }
+import ./season_choices
 
 table headline(verdict: Verdict) -> Str {
   :flowered        => "You flowered!"
@@ -36,23 +38,52 @@ pub view Report(forest: Forest, on.close) {
           if accounts.well_spent(forest) is some(percent) { "{percent}%" } else { "–" }
         </dd>
       </div>
-      <div class.new-best={game.is_new_best}>
-        <dt>
-          if game.is_new_best { "A new best!" } else { "Your best" }
-        </dt>
-        <dd>{saved.best(game.has_hints)}</dd>
-      </div>
+      if game.season is some(current) {
+        <div>
+          <dt>"The season's catch"</dt><dd>"{current.caught(:yours)} of {season.seed_price}"</dd>
+        </div>
+      } else {
+        <div class.new-best={game.is_new_best}>
+          <dt>
+            if game.is_new_best { "A new best!" } else { "Your best" }
+          </dt>
+          <dd>{saved.best(game.has_hints)}</dd>
+        </div>
+      }
     </dl>
     <div class="details">
       <Race forest={forest}/>
       <GuestBook rows={forest.shrews.map(shrew => accounts.account_of(shrew))}/>
     </div>
+    <div class="row">
+      <button class="link plain" on.click={game.go_to_opening_page()}>
+        "Back to the opening page"
+      </button>
+    </div>
     <footer>
-      <ModeSwitch/>
+      if game.season?.is_finished() != false { <ModeSwitch/> }
       <button on.click={on.close()}>"Look around"</button>
-      <button class="primary" on.click={game.start()}>"Play another day"</button>
+      <MainButton/>
     </footer>
   </dialog.AlertDialog>
+}
+
+pub view MainButton(...button) {
+  <button class="primary" on.click={play_on()} ...>
+    match game.season {
+      none => "Play another day"
+      some(current) if current.is_finished() => "Play another season"
+      some(current) => "Start day {current.day_number() + 1}"
+    }
+  </button>
+}
+
+fn play_on() {
+  match game.season {
+    none => game.start()
+    some(current) if current.is_finished() => season_choices.ask_to_start_season()
+    some(_) => game.start_next_day()
+  }
 }
 
 fn moral(earned: Int) -> Text {

@@ -2,6 +2,7 @@
 import icons { Icon }
 import ../game
 import ../rules/growth
+import ../rules/season
 import ../rules/ticks
 import ../saved
 import ../sound
@@ -10,10 +11,15 @@ pub view TopBar() {
   <header class="top-bar" id="top">
     <h1>"The Shrew's Rest Stop"</h1>
     if game.phase != :demonstration {
-      <Progress earned={game.earned}/>
-      <p class="clock" role="timer">
-        if game.phase == :over { "Nightfall" } else { {time_left(game.forest.now)} }
-      </p>
+      <Progress earned={game.earned} head_start={game.forest.dawn.gains.caught}/>
+      <div class="clock">
+        if game.season is some(current) {
+          <p class="season">"Day {current.day_number()} of {season.length}"</p>
+        }
+        <p role="timer">
+          if game.phase == :over { "Nightfall" } else { {time_left(game.forest.now)} }
+        </p>
+      </div>
       <button
         class="icon ghost"
         aria-label="Pause"
@@ -35,15 +41,22 @@ pub view TopBar() {
   </header>
 }
 
-view Progress(earned: Int) {
+// `head_start` is the catch of the season's earlier days, which brings each pitcher nearer.
+view Progress(earned: Int, head_start: Int) {
   <div class="progress">
-    <p>
-      <strong>{earned}</strong> if earned == 1 { " dropping" } else { " droppings" }
-    </p>
+    <div>
+      <p>
+        <strong>{earned}</strong> if earned == 1 { " dropping" } else { " droppings" }
+      </p>
+      if game.season is not none {
+        <p class="season">"Season: {head_start + earned} of {season.seed_price}"</p>
+      }
+    </div>
     <div class="bar">
       <div style.width="{min(earned * 100 / growth.flower_price, 100)}%"></div>
       for pitcher in 1..4 {
-        <i style.left="{growth.price(pitcher) * 100 / growth.flower_price}%"></i>
+        opens_at = growth.price(pitcher) - head_start
+        if opens_at > 0 { <i style.left="{opens_at * 100 / growth.flower_price}%"></i> }
       }
     </div>
     <p class="goal" class.reached={earned >= growth.flower_price}>

@@ -4,6 +4,7 @@ import ../game
 import ../rules/growth
 import ../saved
 import ./mode_switch { ModeSwitch }
+import ./season_choices { SeasonChoices }
 
 pub view Welcome() {
   live best = saved.best(not saved.is_naturalist)
@@ -14,6 +15,7 @@ pub view Welcome() {
       "In Borneo, some plants feed nectar to tree shrews, and live on what the shrews leave behind. This is true."
     </p>
     <button class="primary" autofocus on.click={game.start()}>"Open for the day"</button>
+    <SeasonChoices/>
     <ModeSwitch/>
     if @best > 0 {
       <p class="best">"Your best day brought {@best.with_noun("dropping", "droppings")}."</p>
