@@ -3,6 +3,7 @@ import router
 import ./controls
 import ./rules/cues
 import ./rules/forest { Forest }
+import ./rules/growth { Growth }
 import ./rules/opening
 import ./rules/outlook
 import ./rules/replay
@@ -73,6 +74,8 @@ pub fn continue_season() {
   @season = left
   show(replay.resume(left) else panic("a season is saved or read only if it can be resumed"))
 }
+
+pub fn buy(growth: Growth) { change_season(it => it.buy(growth)) }
 
 pub fn start_next_day() {
   change_season(it => it.begin_day())

@@ -47,4 +47,4 @@ pub live unfinished_season = if @latest_season.value is some(latest) and not lat
 
 pub fn read_season_again() { @latest_season.read_again() }
 
-pub fn set_season(next: Season) { @latest_season.set(next) }
+pub fn set_season(take next: Season) { @latest_season.set(next) }

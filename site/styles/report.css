@@ -28,3 +28,13 @@ dialog.report {
 .race ol { display: flex; flex-wrap: wrap; justify-content: space-between; gap: 4px 10px; margin: 8px 0 0; padding: 0; list-style: none }
 .race li { margin: 0 }
 .race li svg { display: block; width: 40px; height: 8px }
+
+.night { display: grid; gap: 8px; padding-block: 12px; border-block: 1px solid var(--line) }
+.night h3 { font-size: 1.05rem }
+.night h3 strong { color: var(--nectar) }
+.rival-news { color: var(--sage) }
+.growths { display: grid; grid-template-columns: repeat(4, minmax(0, 1fr)); gap: 8px; margin: 0; padding: 0; list-style: none }
+.growths li { display: grid; grid-template-rows: auto 1fr auto; gap: 4px; margin: 0; padding: 10px; border: 1px solid #48735d; border-radius: 12px }
+.growths small { color: var(--sage); line-height: 1.25 }
+.growths .owned { border-color: #c3d955 }
+.report .growths li button:enabled { background: #c3d955; color: var(--night); font-weight: 700 }

@@ -44,6 +44,7 @@
 
   .report h2 { font-size: 1.6rem }
   .report .details { grid-template-columns: 1fr }
+  .growths { grid-template-columns: repeat(2, minmax(0, 1fr)) }
 }
 
 @media (max-width: 380px) {

@@ -9,6 +9,7 @@ import ../rules/nectar
 import ../rules/season
 import ../saved
 import ./mode_switch { ModeSwitch }
+import ./night { Night }
 import ./race { Race }
 import ./season_choices
 
@@ -51,6 +52,7 @@ pub view Report(forest: Forest, on.close) {
         </div>
       }
     </dl>
+    if game.season is some(current) and not current.is_finished() { <Night current={current}/> }
     <div class="details">
       <Race forest={forest}/>
       <GuestBook rows={forest.shrews.map(shrew => accounts.account_of(shrew))}/>

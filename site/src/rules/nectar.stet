@@ -81,4 +81,8 @@ pub fn Nectar.take_lick(edit self, pitcher: Pitcher) -> Bool {
 // The player is shown nectar in drops, to one decimal place.
 pub fn in_drops(licks: Int) -> Text { (F64(licks * lick) / F64(drop)).to_fixed(1) }
 
+pub fn in_drops_a_second(rate: Amount) -> Text {
+  (F64(rate * ticks.per_second) / F64(drop)).to_fixed(1)
+}
+
 expect in_drops(0) == "0.0" and in_drops(62) == "3.1"
