@@ -20,7 +20,7 @@ view Page() {
   >
     <TopBar/>
     <div class="stage">
-      <Scene forest={game.forest} moment={game.moment}>
+      <Scene forest={game.forest} gains={game.gains} moment={game.moment}>
         if game.phase == :playing {
           <Handles pitcher_count={game.forest.pitcher_count(:yours)}/>
         }

@@ -38,6 +38,9 @@ pub live moment = F64(@forest.now) + @spare_ms / tick_ms
 
 pub live earned = @forest.earned(:yours)
 
+// The picture shows a night's growing at once, though it works only from the next dawn.
+pub live gains = @season?.gains() else @forest.dawn.gains
+
 pub live held = if @phase == :demonstration {
   outlook.ready_pitchers(@forest)
 } else {

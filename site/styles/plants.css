@@ -18,6 +18,16 @@
 .tendril { fill: none; stroke: #9dbb4c; stroke-width: 3.5; stroke-linecap: round }
 .petals { stroke: #ff7a8a; stroke-width: 7; stroke-linecap: round }
 
+.spurt { --leaf: #7cc04e }
+.rich-sap { --leaf: #2f8f45 }
+.rich-sap .vein { stroke: var(--nectar); stroke-width: 4; stroke-linecap: round; opacity: 1 }
+.rich-sap .tendril { stroke: var(--nectar); stroke-width: 5 }
+.pool { fill: var(--nectar) }
+.sweet-nectar :is(.puddle, .pool) { fill: #ffc2e2 }
+.sparkle { fill: #fff0f8 }
+.soft-rim .rim { stroke: #ffd9d0; stroke-width: 15 }
+.soft-rim .ribs { stroke: #fff; stroke-width: 19; stroke-dasharray: 2 3 }
+
 .bud { transition: transform 0.6s }
 .pitcher { transform-origin: 0 100px; animation: sprout 0.8s cubic-bezier(0.3, 1.6, 0.5, 1) }
 .flower { animation: sprout 1.6s cubic-bezier(0.3, 1.3, 0.5, 1) }
@@ -25,5 +35,6 @@
 @keyframes sprout { from { transform: scale(0.4) } }
 
 .sign rect { fill: var(--night); opacity: 0.72 }
+.sign .arrow { fill: #c3d955; stroke: var(--night) }
 .sign text { fill: var(--sage); font-size: 15px; text-anchor: middle }
 .sign tspan { fill: var(--cream); font-weight: 700 }

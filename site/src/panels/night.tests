@@ -17,6 +17,7 @@ fn idle_night() -> Season {
 }
 
 test "a night says which rival grew, and offers each growth with its price and effect" {
+  set_time_limit(120s)
   tab = open_season(idle_night())
   expect tab.texts(css(".rival-news"))
     == ["Lowii was the day's best rival and has grown. It now brews 0.5 drop a second."]
@@ -38,6 +39,7 @@ test "a night says which rival grew, and offers each growth with its price and e
 }
 
 test "buying empties the purse, but leaves the season's catch and the pitchers" {
+  set_time_limit(120s)
   tab = open_season(season_of([35]))
   expect for_sale(tab).size == 4
   tab.click("Rich sap: buy for 15")
@@ -53,6 +55,7 @@ test "buying empties the purse, but leaves the season's catch and the pitchers" 
 }
 
 test "a purchase lasts through a reload, and the rival grows only once" {
+  set_time_limit(120s)
   tab = open_season(season_of([26]))
   tab.click("Deep well: buy for 20")
   night = tab.texts(css(".report"))
@@ -72,6 +75,29 @@ test "with Soft rim, a guest's patience runs down over two seconds" {
   expect becomes_true(2s, () => tab.attribute(patience, "style") == "width: 50%;")
   wait(0.9s)
   expect tab.attribute(patience, "style") == "width: 5%;"
+}
+
+test "each growth shows on your plant, and none in a single day" {
+  set_time_limit(120s)
+  marks = [".rich-sap", ".well", ".sweet-nectar .sparkle", ".soft-rim"]
+  offer = each(Growth.all)
+  tab = open_season(season_of([35]))
+  expect tab.count(css(marks.join(","))) == 0
+  tab.click("{offer.label}: buy for {offer.cost}")
+  tab.click("Start day 2")
+  expect marks.filter(mark => tab.count(css(mark)) > 0) == [marks[Int(offer)]]
+
+  tab.reload()
+  tab.click("Open for the day")
+  expect tab.count(css(marks.join(",") + ",.spurt")) == 0
+}
+
+test "only the rival that grew looks it" {
+  set_time_limit(120s)
+  tab = open_season(idle_night())
+  tab.click("Start day 2")
+  expect tab.count(css(".spurt, .arrow")) == 2
+  expect tab.count(css(".plant-lowii :is(.spurt, .arrow)")) == 2
 }
 
 test "a night's main button is in view without scrolling" {

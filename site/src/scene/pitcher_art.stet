@@ -65,6 +65,22 @@ pub view Leaf(angle: F64, scale: F64) {
   </g>
 }
 
+// Sweet nectar glitters around a pitcher's lid.
+pub view Sparkles() {
+  for (x, y) in [(30, -62), (79, -58), (74, -16)] key x {
+    <path class="sparkle" d="M{x} {y - 9}q1 8 9 9q-8 1 -9 9q-1 -8 -9 -9q8 -1 9 -9Z"/>
+  }
+}
+
+// A Deep well is a bowl at the heart of the plant, whose pool shrinks as `fullness` falls to 0.0.
+pub view Well(fullness: F64) {
+  <g class="well">
+    <path class="urn" d="M-40 -8C-42 34 42 34 40 -8Z"/>
+    <ellipse cy="-8" rx="40" ry="14" fill="#2a0c14" stroke="#8fba45" stroke-width="5"/>
+    <ellipse class="pool" cy="-8" rx={36.0 * fullness.sqrt()} ry={11.0 * fullness.sqrt()}/>
+  </g>
+}
+
 // Nepenthes carry their small flowers on one tall spike.
 pub view Flower() {
   <g class="flower">

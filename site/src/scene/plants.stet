@@ -1,17 +1,25 @@
 // The five plants, drawn from the state of the forest.
 import ../rules/forest { Forest }
-import ../rules/growth
+import ../rules/growth { Growth }
 import ../rules/nectar { Nectar }
 import ../rules/places { Pitcher, Seat, Site, most_pitchers }
-import ./pitcher_art { Bud, Flower, Leaf }
+import ./pitcher_art { Bud, Flower, Leaf, Sparkles, Well }
 import ./poses
 
-pub view Rival(site: Site, supply: Nectar, earned: Int) {
+// Each spurt gives a rival a pair of tall, bright leaves, and an arrow on its sign.
+pub view Rival(site: Site, supply: Nectar, earned: Int, spurts: Int) {
   mouth = poses.of_seat(Seat { site, pitcher: 0 })
 
   <g class="plant plant-{site.name}">
     <g transform="translate({mouth.x} {mouth.y}) scale({mouth.scale * mouth.facing} {mouth.scale})">
       <g transform="translate(-26 92)">
+        for spurt in 0..spurts {
+          <g class="spurt" transform="translate(26 0)">
+            for side in [-1, 1] {
+              <Leaf angle={F64(-90 + side * (52 - 17 * spurt))} scale={1.3 + 0.2 * F64(spurt)}/>
+            }
+          </g>
+        }
         for angle in [-168, -122, -14] { <Leaf angle={F64(angle)} scale={0.85}/> }
       </g>
       <pitcher_art.Pitcher wetness={wetness(supply, 0)}/>
@@ -19,13 +27,21 @@ pub view Rival(site: Site, supply: Nectar, earned: Int) {
     <g class="sign" transform="translate({site.x} {site.y + 22})">
       <rect x="-44" y="-13" width="88" height="26" rx="13"/>
       <text y="5">"{site.label} " <tspan>{earned}</tspan></text>
+      for spurt in 0..spurts {
+        <path class="arrow" d="M{16 * spurt - 8 * spurts + 1} -11l7 -11l7 11Z"/>
+      }
     </g>
   </g>
 }
 
 // The flower goes by today's catch, and the pitchers by `earned_in_all`.
-pub view YourPlant(supply: Nectar, earned: Size, earned_in_all: Size) {
-  <g class="plant plant-yours">
+pub view YourPlant(supply: Nectar, earned: Size, earned_in_all: Size, growths: List<Growth>) {
+  <g
+    class="plant plant-yours"
+    class.rich-sap={growths.has(:rich_sap)}
+    class.sweet-nectar={growths.has(:sweet_nectar)}
+    class.soft-rim={growths.has(:soft_rim)}
+  >
     <g transform="translate({Site.yours.x} {Site.yours.y + 22})">
       <ellipse cy="8" rx="150" ry="22" class="shadow"/>
       for (angle, percent) in [(-160, 105), (-12, 115), (-118, 70), (-48, 80)] key angle {
@@ -34,11 +50,17 @@ pub view YourPlant(supply: Nectar, earned: Size, earned_in_all: Size) {
       if earned >= growth.flower_price { <Flower/> }
     </g>
     for pitcher in 0..most_pitchers { <Stalk pitcher={pitcher}/> }
+    if growths.has(:deep_well) {
+      <g transform="translate({Site.yours.x} {Site.yours.y + 22})">
+        <Well fullness={F64(supply.reserve) / F64(supply.capacity)}/>
+      </g>
+    }
     for pitcher in 0..most_pitchers {
       mouth = poses.of_seat(Seat { site: :yours, pitcher })
       <g transform="translate({mouth.x} {mouth.y})">
         if pitcher < growth.pitcher_count(earned_in_all) {
           <g class="pitcher"><pitcher_art.Pitcher wetness={wetness(supply, pitcher)}/></g>
+          if growths.has(:sweet_nectar) { <Sparkles/> }
         } else {
           <Bud ripeness={F64(earned_in_all) / F64(growth.price(pitcher))}/>
         }

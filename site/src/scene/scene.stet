@@ -1,4 +1,5 @@
 // The picture of the clearing, from back to front.
+import ../rules/dawn { Gains }
 import ../rules/forest { Forest }
 import ../rules/places { Bush, Place, Site }
 import ../rules/ticks
@@ -8,7 +9,7 @@ import ./scenery { BerryBush, Nest, Scenery }
 import ./shrews { Shrews }
 import ./trails { Approaches, WornPaths }
 
-pub view Scene(forest: Forest, moment: F64, children: view()) {
+pub view Scene(forest: Forest, gains: Gains, moment: F64, children: view()) {
   // The light changes four times a second, which spares the browser from repainting it all.
   live day = F64(forest.now - forest.now % 5) / F64(ticks.dusk)
 
@@ -28,12 +29,18 @@ pub view Scene(forest: Forest, moment: F64, children: view()) {
     for bush in Bush.all { <BerryBush x={bush.x} y={bush.y}/> }
     for shrew in forest.shrews key shrew.name { <Litter gut={shrew.gut}/> }
     for site in Site.all if site != :yours {
-      <Rival site={site} supply={forest.supply(site)} earned={forest.earned(site)}/>
+      <Rival
+        site={site}
+        supply={forest.supply(site)}
+        earned={forest.earned(site)}
+        spurts={gains.spurts_of(site)}
+      />
     }
     <YourPlant
       supply={forest.supply(:yours)}
       earned={forest.earned(:yours)}
       earned_in_all={forest.earned_in_all(:yours)}
+      growths={gains.growths}
     />
     for shrew in forest.shrews key shrew.name { <LatestCatch gut={shrew.gut} now={forest.now}/> }
     <Shrews forest={forest} moment={moment}/>
