@@ -167,6 +167,7 @@ fn end_day() {
   } else if @season is not none {
     day = @forest
     change_season(it => it.end_day(day))
+    @is_new_best = @season is some(played) and saved.record_season(played)
     enter(:over)
   } else {
     @is_new_best = saved.record_catch(@earned, @has_hints)

@@ -11,6 +11,7 @@ data Settings { is_naturalist: Bool = false, is_muted: Bool = false }
 Settings is Json
 
 live records = storage.slot("records", Records {})
+live season_records = storage.slot("season_records", Records {})
 live settings = storage.slot("settings", Settings {})
 live latest_season = storage.slot<Season?>("season", none, from_text: read_season)
 
@@ -23,18 +24,30 @@ pub live is_muted = @settings.value.is_muted
 
 pub fn toggle_muted() { @settings.change(it => it.is_muted = not it.is_muted) }
 
-pub fn best(has_hints: Bool) -> Int {
-  if has_hints { @records.value.best } else { @records.value.best_as_naturalist }
+fn Records.of(self, has_hints: Bool) -> Int {
+  if has_hints { @best } else { @best_as_naturalist }
 }
+
+fn Records.add(edit self, earned: Size, has_hints: Bool) -> Bool {
+  edit record = if has_hints { @best } else { @best_as_naturalist }
+  is_best = earned > record
+  record = max(record, earned)
+  is_best
+}
+
+pub fn best(has_hints: Bool) -> Int { @records.value.of(has_hints) }
+
+pub fn best_season(has_hints: Bool) -> Int { @season_records.value.of(has_hints) }
 
 // Returns true if this catch is better than any before it in that mode, in any tab.
 pub fn record_catch(earned: Size, has_hints: Bool) -> Bool {
-  @records.change(it => {
-    edit record = if has_hints { it.best } else { it.best_as_naturalist }
-    is_best = earned > record
-    record = max(record, earned)
-    is_best
-  })
+  @records.change(it => it.add(earned, has_hints))
+}
+
+// Returns true if this season is finished, and better than any before it in its mode.
+pub fn record_season(played: Season) -> Bool {
+  played.is_finished()
+    and @season_records.change(it => it.add(played.caught(:yours), played.has_hints))
 }
 
 fn read_season(text: Str) -> Season?? { some(try replay.read(text)) }

@@ -44,6 +44,8 @@
 
   .report h2 { font-size: 1.6rem }
   .report .details { grid-template-columns: 1fr }
+  .report .tallies :is(td, th):not(:first-child) { padding-inline-start: 0; font-size: 0.8rem }
+  .report .tallies :is(td, th):not(:last-child) { padding-inline-end: 2px }
   .growths { grid-template-columns: repeat(2, minmax(0, 1fr)) }
 }
 

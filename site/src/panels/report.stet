@@ -8,6 +8,7 @@ import ../rules/growth
 import ../rules/nectar
 import ../rules/season
 import ../saved
+import ./harvest { Harvest }
 import ./mode_switch { ModeSwitch }
 import ./night { Night }
 import ./race { Race }
@@ -23,10 +24,15 @@ pub view Report(forest: Forest, on.close) {
   live earned = forest.earned(:yours)
 
   <dialog.AlertDialog class="report" aria-labelledby="verdict" on.close={on.close()}>
-    <hgroup>
-      <h2 id="verdict" tabindex="-1" autofocus>{headline(accounts.verdict(forest))}</h2>
-      <p>{moral(@earned)}</p>
-    </hgroup>
+    if game.season is some(current) and current.is_finished() {
+      <Harvest finished={current}/>
+      <h3>"Day {season.length}: {headline(accounts.verdict(forest))}"</h3>
+    } else {
+      <hgroup>
+        <h2 id="verdict" tabindex="-1" autofocus>{headline(accounts.verdict(forest))}</h2>
+        <p>{moral(@earned, game.season is not none)}</p>
+      </hgroup>
+    }
     <dl class="stats">
       <div><dt>"Droppings caught"</dt><dd>"{@earned} of {accounts.all_droppings(forest)}"</dd></div>
       <div>
@@ -58,12 +64,12 @@ pub view Report(forest: Forest, on.close) {
       <GuestBook rows={forest.shrews.map(shrew => accounts.account_of(shrew))}/>
     </div>
     <div class="row">
+      if game.season?.is_finished() != false { <ModeSwitch/> }
       <button class="link plain" on.click={game.go_to_opening_page()}>
         "Back to the opening page"
       </button>
     </div>
     <footer>
-      if game.season?.is_finished() != false { <ModeSwitch/> }
       <button on.click={on.close()}>"Look around"</button>
       <MainButton/>
     </footer>
@@ -74,7 +80,7 @@ pub view MainButton(...button) {
   <button class="primary" on.click={play_on()} ...>
     match game.season {
       none => "Play another day"
-      some(current) if current.is_finished() => "Play another season"
+      some(current) if current.is_finished() => "New season"
       some(current) => "Start day {current.day_number() + 1}"
     }
   </button>
@@ -88,8 +94,12 @@ fn play_on() {
   }
 }
 
-fn moral(earned: Int) -> Text {
+fn moral(earned: Int, is_in_season: Bool) -> Text {
   short = growth.flower_price - earned
+  if short <= 0 and is_in_season {
+    return "It takes a whole season of days like that to set seed."
+  }
+
   if short <= 0 {
     return "Your seedlings will owe it all to good timing and regular customers."
   }

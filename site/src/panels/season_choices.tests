@@ -21,7 +21,7 @@ test "a season's first day is the single day, and its second carries on from it"
   wait_for_nightfall(tab)
   expect tab.texts(css(".race li")) == ["Lowii 11", "Rajah 9", "Macro 6", "Ephi 6", "You 4"]
   expect tab.texts(css(".stats > :last-child > *")) == ["The season's catch", "4 of 120"]
-  expect tab.stored(:local, "records") is none
+  expect tab.stored(:local, "records") is none and tab.stored(:local, "season_records") is none
 
   // A reload gives the same night.
   tab.click("Look around")

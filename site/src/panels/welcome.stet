@@ -8,6 +8,7 @@ import ./season_choices { SeasonChoices }
 
 pub view Welcome() {
   live best = saved.best(not saved.is_naturalist)
+  live best_season = saved.best_season(not saved.is_naturalist)
 
   <aside class="side welcome">
     <h2>"You are a pitcher plant. You are also a toilet."</h2>
@@ -19,6 +20,11 @@ pub view Welcome() {
     <ModeSwitch/>
     if @best > 0 {
       <p class="best">"Your best day brought {@best.with_noun("dropping", "droppings")}."</p>
+    }
+    if @best_season > 0 {
+      <p class="best">
+        "Your best season brought {@best_season.with_noun("dropping", "droppings")}."
+      </p>
     }
     <ul>
       <li>

@@ -1,13 +1,18 @@
-// The figures in the report at the end of a day.
+// The figures in the report at the end of a day or a season.
 import fields
 import ./forest { Forest }
 import ./growth
 import ./places { Site }
+import ./season { Season }
 import ./shrew { Shrew, Visit }
 
 // One shrew's dealings with the player's plant.
 pub data Account { shrew: Text, visits: Int, licks: Int, paid: Int }
 pub Account is fields.Fields
+
+// One plant's catch on each day of a season.
+pub data Tally { plant: Text, first: Int, second: Int, third: Int, fourth: Int, in_all: Int }
+pub Tally is fields.Fields
 
 pub type Verdict = flowered | beat_the_rivals | outdone
 
@@ -44,4 +49,13 @@ pub fn standings(forest: Forest) -> List<Site> {
 pub fn verdict(forest: Forest) -> Verdict {
   if forest.earned(:yours) >= growth.flower_price { return :flowered }
   if standings(forest)[0] == :yours { :beat_the_rivals } else { :outdone }
+}
+
+// Returns the plants in the order of `standings`, but by the whole season's catch.
+pub fn tallies(finished: Season) -> List<Tally> {
+  Site.all.sorted_by(site => (-finished.caught(site), site == :yours)).map(site => {
+    [first, second, third, fourth] =
+      finished.days.map(day => day.caught[Int(site)]) else panic("a finished season has four days")
+    Tally { plant: site.label, first, second, third, fourth, in_all: finished.caught(site) }
+  })
 }
