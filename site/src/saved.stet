@@ -13,7 +13,9 @@ Settings is Json
 live records = storage.slot("records", Records {})
 live season_records = storage.slot("season_records", Records {})
 live settings = storage.slot("settings", Settings {})
-live latest_season = storage.slot<Season?>("season", none, from_text: read_season)
+
+live latest_season =
+  storage.slot<Season?>("season", none, from_text: read_season, shows_notice: false)
 
 // A naturalist plays without hints, and has only the seconds on each dial to go by.
 pub live is_naturalist = @settings.value.is_naturalist
@@ -52,7 +54,13 @@ pub fn record_season(played: Season) -> Bool {
 
 fn read_season(text: Str) -> Season?? { some(try replay.read(text)) }
 
-pub live unfinished_season = if @latest_season.value is some(latest) and not latest.is_finished() {
+pub live is_season_damaged = @latest_season.is_unreadable
+pub live has_season_failed = @latest_season.has_failed
+
+// A slot keeps its last good value when its text is damaged while the page is open.
+live readable_season = if @is_season_damaged { none } else { @latest_season.value }
+
+pub live unfinished_season = if @readable_season is some(latest) and not latest.is_finished() {
   some(latest)
 } else {
   none

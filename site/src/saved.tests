@@ -1,5 +1,6 @@
-import test_tabs { css, open_tab, wait }
-import ./helpers { known_day }
+import test_tabs { css, open_tab, role, wait }
+import ./helpers { continue_season, known_day, open_season }
+import ./rules/players { season_of }
 
 test "the first screen shows the best day, unless there is none that can be read" with test_tabs {
   tab = open_tab("/")
@@ -40,4 +41,57 @@ test "muting lasts through a reload" with test_tabs {
   tab.click("Mute")
   tab.reload()
   expect tab.attribute("Mute", "aria-pressed") == "true"
+}
+
+test "a damaged or impossible season isn't continued, and the bests are kept" with test_tabs {
+  set_time_limit(120s)
+  var idle = Season(5, true)
+  idle.end_day(players.play_day(5, :idle))
+  good = json.encode(idle)
+  unpaid = good.replace(`"purchases":[]`, `"purchases":[{"growth":"soft_rim","night":1}]`)
+  forged = good.replace(`"caught":[4,`, `"caught":[40,`)
+
+  tab = open_tab(known_day)
+  tab.store(:local, "settings", `{"is_muted":true}`)
+  tab.store(:local, "records", `{"best":30}`)
+  tab.store(:local, "season_records", `{"best":121}`)
+  tab.store(:local, "season", good)
+  expect tab.is_visible("Continue the season") and tab.count(role(:alert)) == 0
+
+  tab.store(:local, "season", each(good.first_bytes(good.size / 2), unpaid, forged, "null", ""))
+  if each(true, false) { tab.reload() }
+  expect tab.has_text(role(:alert), "Your saved season is damaged")
+  expect not tab.is_visible("Continue the season")
+  tab.click("Start a season")
+  expect tab.is_visible("Day 1 of 4")
+
+  tab.reload()
+  expect tab.is_visible("Continue the season") and tab.count(role(:alert)) == 0
+  expect tab.texts(css(".best"))
+    == ["Your best day brought 30 droppings.", "Your best season brought 121 droppings."]
+}
+
+test "if a season's start can't be saved, the page says so and plays on" with test_tabs {
+  tab = open_tab(known_day)
+  tab.click("Mute")
+  tab.set_storage_full(true)
+  tab.click("Start a season")
+  wait(1.5s)
+  expect tab.has_text(role(:alert), "couldn't be saved") and tab.is_visible("Dusk in 2:44")
+}
+
+test "a purchase that can't be saved still counts, and is saved when there's room" with test_tabs {
+  set_time_limit(120s)
+  tab = open_season(season_of([35]))
+  tab.set_storage_full(true)
+  tab.click("Rich sap: buy for 15")
+  tab.click("Deep well: buy for 20")
+  expect tab.has_text(css("dialog [role=alert]"), "couldn't be saved")
+  expect tab.texts(css("#purse strong")) == ["0"]
+
+  tab.set_storage_full(false)
+  tab.click("Start day 2")
+  expect tab.count(role(:alert)) == 0
+  continue_season(tab)
+  expect tab.texts(css(".gauge strong")) == ["30 drops"] and tab.count(css(".rich-sap")) == 1
 }

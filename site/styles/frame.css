@@ -48,6 +48,8 @@ body { background: var(--night) }
   translate: -50%;
 }
 
-.coach { position: absolute; inset: 16px 12px auto; display: flex; justify-content: center; pointer-events: none }
+.coach { position: absolute; inset: 16px 12px auto; display: grid; justify-items: center; gap: 4px; pointer-events: none }
 .coach p { padding: 8px 18px; border-radius: 20px; background: #0e1f19d9; font-size: 1.05rem; text-align: center }
 .coach .urgent { background: var(--nectar); color: #2a1500; font-weight: 700 }
+
+.game .trouble { padding: 6px 12px; border-radius: 12px; background: #6b2a1c; color: var(--cream); font-size: 0.85rem; line-height: 1.3 }

@@ -12,6 +12,7 @@ import ./harvest { Harvest }
 import ./mode_switch { ModeSwitch }
 import ./night { Night }
 import ./race { Race }
+import ./save_warning { SaveWarning }
 import ./season_choices
 
 table headline(verdict: Verdict) -> Str {
@@ -24,6 +25,7 @@ pub view Report(forest: Forest, on.close) {
   live earned = forest.earned(:yours)
 
   <dialog.AlertDialog class="report" aria-labelledby="verdict" on.close={on.close()}>
+    <SaveWarning/>
     if game.season is some(current) and current.is_finished() {
       <Harvest finished={current}/>
       <h3>"Day {season.length}: {headline(accounts.verdict(forest))}"</h3>

@@ -11,6 +11,11 @@ pub view Welcome() {
   live best_season = saved.best_season(not saved.is_naturalist)
 
   <aside class="side welcome">
+    if saved.is_season_damaged {
+      <p class="trouble" role="alert">
+        "Your saved season is damaged, and can't be continued. Your bests are safe, and you can start a new season."
+      </p>
+    }
     <h2>"You are a pitcher plant. You are also a toilet."</h2>
     <p>
       "In Borneo, some plants feed nectar to tree shrews, and live on what the shrews leave behind. This is true."
