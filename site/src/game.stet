@@ -27,6 +27,9 @@ pub var is_new_best = false
 // This is none in a single day.
 pub var season: Season? = none
 
+// This tab had to leave its season, because another had moved it on or replaced it.
+pub var was_overtaken = false
+
 // This is fixed when a day or a season starts, so that a record is always set in the mode that was
 // played.
 pub var has_hints = true
@@ -66,7 +69,7 @@ pub fn start() {
 
 pub fn start_season() {
   fresh = Season(choose_seed(), not saved.is_naturalist)
-  saved.set_season(fresh)
+  saved.replace_season(fresh)
   @season = fresh
   start_again()
 }
@@ -78,11 +81,10 @@ pub fn continue_season() {
   show(replay.resume(left) else panic("a season is saved or read only if it can be resumed"))
 }
 
-pub fn buy(growth: Growth) { change_season(it => it.buy(growth)) }
+pub fn buy(growth: Growth) { _ = change_season(it => it.buy(growth)) }
 
 pub fn start_next_day() {
-  change_season(it => it.begin_day())
-  start_again()
+  if change_season(it => it.begin_day()) { start_again() }
 }
 
 // A season's day goes back to its own dawn, and a single day gives way to a new one.
@@ -101,16 +103,39 @@ fn show(day: Forest) {
   @forest = day
   @has_hints = @season?.has_hints else (not saved.is_naturalist)
   @is_new_best = false
+  @was_overtaken = false
   @spare_ms = 0.0
   Window.scroll_into_view("top")
   enter(if day.is_over() { :over } else { :playing })
 }
 
-fn change_season(change: fn(edit Season)) {
-  var next = copy (@season else return)
+// Returns false if this tab is no longer in a season.
+fn change_season(change: fn(edit Season)) -> Bool {
+  current = @season else return false
+  var next = copy current
   change(edit next)
-  saved.set_season(next)
+  if not saved.move_season_on(current, next) {
+    give_way()
+    return false
+  }
+
   @season = next
+  true
+}
+
+fn give_way() {
+  go_to_opening_page()
+  @was_overtaken = true
+}
+
+// This spares the player from finishing a day that can't count.
+task watch_other_tabs {
+  run while @season is some(current)
+    and not current.is_finished()
+    and saved.readable_season is some(latest)
+    and latest != current
+
+  give_way()
 }
 
 pub fn toggle_pause() {
@@ -166,7 +191,7 @@ fn end_day() {
     @forest = new_demonstration()
   } else if @season is not none {
     day = @forest
-    change_season(it => it.end_day(day))
+    if not change_season(it => it.end_day(day)) { return }
     @is_new_best = @season is some(played) and saved.record_season(played)
     enter(:over)
   } else {

@@ -58,7 +58,7 @@ pub live is_season_damaged = @latest_season.is_unreadable
 pub live has_season_failed = @latest_season.has_failed
 
 // A slot keeps its last good value when its text is damaged while the page is open.
-live readable_season = if @is_season_damaged { none } else { @latest_season.value }
+pub live readable_season = if @is_season_damaged { none } else { @latest_season.value }
 
 pub live unfinished_season = if @readable_season is some(latest) and not latest.is_finished() {
   some(latest)
@@ -68,4 +68,14 @@ pub live unfinished_season = if @readable_season is some(latest) and not latest.
 
 pub fn read_season_again() { @latest_season.read_again() }
 
-pub fn set_season(take next: Season) { @latest_season.set(next) }
+pub fn replace_season(take fresh: Season) { @latest_season.set(fresh) }
+
+// Saves `next` only in place of the season that it came from, or of none. Returns false if another
+// tab has saved something else, so that only one tab's day or purchase ever counts.
+pub fn move_season_on(was: Season, next: Season) -> Bool {
+  @latest_season.change(it => {
+    if it is some(latest) and latest != was { return false }
+    it = next
+    true
+  })
+}

@@ -1,5 +1,5 @@
-import test_tabs { css, open_tab, role, wait }
-import ./helpers { continue_season, known_day, open_season }
+import test_tabs { BrowserTab, css, open_tab, role, wait }
+import ./helpers { continue_season, known_day, open_season, wait_for_nightfall }
 import ./rules/players { season_of }
 
 test "the first screen shows the best day, unless there is none that can be read" with test_tabs {
@@ -94,4 +94,76 @@ test "a purchase that can't be saved still counts, and is saved when there's roo
   expect tab.count(role(:alert)) == 0
   continue_season(tab)
   expect tab.texts(css(".gauge strong")) == ["30 drops"] and tab.count(css(".rich-sap")) == 1
+}
+
+fn stored_season(tab: BrowserTab) -> Season {
+  replay.read(tab.stored(:local, "season") else "") else panic("a good season is saved")
+}
+
+fn was_overtaken(tab: BrowserTab) -> Bool {
+  tab.count(css(".welcome [role=alert]"), showing: "Another tab") == 1
+}
+
+test "a second tab gives way when the first buys, and continues with what was bought"
+    with test_tabs {
+  set_time_limit(120s)
+  first = open_season(season_of([35]))
+  second = open_tab("/")
+  second.click("Continue the season")
+  expect not was_overtaken(first) and not was_overtaken(second)
+  first.click("Soft rim: buy for 30")
+  expect was_overtaken(second) and not was_overtaken(first)
+  second.click("Continue the season")
+  expect second.texts(css("#purse strong")) == ["5"] and second.is_visible("Soft rim: owned")
+  second.click("Start day 2")
+  expect was_overtaken(first) and second.is_visible("Day 2 of 4")
+}
+
+test "a tab that hasn't heard of another's purchase can neither spend it again nor undo it"
+    with test_tabs {
+  set_time_limit(120s)
+  var elsewhere = season_of([35])
+  tab = open_season(elsewhere)
+  elsewhere.buy(:soft_rim)
+  tab.store(:local, "season", json.encode(elsewhere), is_heard: false)
+  tab.click(each("Sweet nectar: buy for 25", "Start day 2"))
+  expect was_overtaken(tab) and stored_season(tab) == elsewhere
+}
+
+test "a day that another tab has finished, unheard, isn't counted again" with test_tabs {
+  set_time_limit(240s)
+  var elsewhere = season_of([26, 31, 33])
+  elsewhere.begin_day()
+  tab = open_season(elsewhere)
+  players.catch_in_a_day(edit elsewhere, 30)
+  tab.store(:local, "season", json.encode(elsewhere), is_heard: false)
+  wait_for_nightfall(tab)
+  expect was_overtaken(tab) and stored_season(tab) == elsewhere
+  expect tab.stored(:local, "season_records") is none and tab.is_visible("Start a season")
+}
+
+test "two tabs that play the same day at once count it once" with test_tabs {
+  set_time_limit(300s)
+  first = open_season(Season(5, true))
+  second = open_tab("/")
+  second.set_frame_rate(4)
+  second.click("Continue the season")
+  expect first.count(css(".phase-playing")) == 1 and second.count(css(".phase-playing")) == 1
+  wait_for_nightfall(first)
+  wait_for_nightfall(second)
+  expect stored_season(first).days.map(day => day.caught) == [[4, 11, 9, 6, 6]]
+  expect was_overtaken(first) != was_overtaken(second)
+}
+
+test "a tab whose save has failed doesn't write over another tab's season" with test_tabs {
+  set_time_limit(120s)
+  var elsewhere = season_of([35])
+  tab = open_season(elsewhere)
+  tab.set_storage_full(true)
+  tab.click("Rich sap: buy for 15")
+  tab.set_storage_full(false)
+  elsewhere.buy(:soft_rim)
+  tab.store(:local, "season", json.encode(elsewhere), is_heard: each(true, false))
+  tab.click("Deep well: buy for 20")
+  expect stored_season(tab) == elsewhere and tab.has_text(role(:alert), "couldn't be saved")
 }

@@ -11,6 +11,11 @@ pub view Welcome() {
   live best_season = saved.best_season(not saved.is_naturalist)
 
   <aside class="side welcome">
+    if game.was_overtaken {
+      <p class="trouble" role="alert">
+        "Another tab has moved your season on, or replaced it. Only what that tab saved counts."
+      </p>
+    }
     if saved.is_season_damaged {
       <p class="trouble" role="alert">
         "Your saved season is damaged, and can't be continued. Your bests are safe, and you can start a new season."
