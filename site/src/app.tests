@@ -1,5 +1,6 @@
 import test_tabs { BoundingBox, BrowserTab, css, open_tab, wait }
-import ./helpers { open_game }
+import ./helpers { open_game, open_season }
+import ./rules/season { Season }
 
 with test_tabs
 
@@ -68,8 +69,8 @@ fn are_all_inside(tab: BrowserTab, selector: Str, outer: BoundingBox) -> Bool {
 }
 
 test "all that's needed to play is in view, in a window of any shape" {
-  set_time_limit(240s)
-  tab = open_game()
+  set_time_limit(400s)
+  tab = if each("day", "season") == "day" { open_game() } else { open_season(Season(5, true)) }
 
   // A button is at its fullest when it has a guest.
   tab.set_frame_rate(4)
@@ -84,6 +85,7 @@ test "all that's needed to play is in view, in a window of any shape" {
       expect are_all_inside(tab, ".top-bar, .stage, .gauge, .ooze", screen)
       expect are_all_inside(tab, ".top-bar p, .top-bar button", tab.bounding_box(css(".top-bar")))
       expect are_all_inside(tab, "#pitcher-0 > :not(.patience)", tab.bounding_box("Ooze pitcher 1"))
+      expect are_all_inside(tab, "#pitcher-3 > *", tab.bounding_box("Ooze pitcher 4"))
       expect tab.bounding_box(css(".stage")).height >= 100.0
     }
   }

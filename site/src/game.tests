@@ -1,5 +1,6 @@
 import test_tabs { BrowserTab, becomes_true, css, open_tab, role, wait }
-import ./helpers { is_oozing, open_game }
+import ./helpers { is_oozing, open_game, open_season }
+import ./rules/players { season_of }
 
 with test_tabs
 
@@ -113,4 +114,9 @@ test "the clock and the buttons say when night has fallen" {
   expect clock(tab) == "Nightfall"
   expect tab.texts(css(".occupant small"))
     == ["Until dawn", "Until dawn", "Opens at 6", "Opens at 12"]
+}
+
+test "clicking and typing at random breaks nothing on a season's night" {
+  set_time_limit(240s)
+  open_season(season_of([26, 31])).run_random_steps(40)
 }
