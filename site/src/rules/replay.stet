@@ -15,6 +15,11 @@ pub fn read(text: Str) -> Season? {
 // Returns the forest to carry on from, which is at dawn or at nightfall. Returns none unless the
 // season's own presses and purchases lead to just that season.
 pub fn resume(saved: Season) -> Forest? {
+  // An unfinished day starts again from the very dawn that it would have had without the break.
+  claim if result is some(forest) and not saved.is_night {
+    forest.now == 0 and forest.dawn == saved.dawn()
+  }
+
   var again = Season(saved.seed, saved.has_hints), last_night: Forest? = none
   for day in saved.days {
     again.begin_day()

@@ -3,6 +3,7 @@ import json { Json }
 import ./dawn { Dawn, Gains, Memories }
 import ./forest { Forest }
 import ./growth { Growth }
+import ./laws
 import ./places { Site }
 import ./presses { Press }
 
@@ -30,7 +31,7 @@ pub type Season {
   claim if @is_night { 1 <= @days.size <= length } else { @days.size < length }
   // Every growth has been paid for, and none twice.
   claim @purchases.sum(bought => bought.growth.cost) <= @days.sum(day => day.caught[0])
-  claim every growth: Growth { @purchases.count(bought => bought.growth == growth) <= 1 }
+  claim every growth in Growth.all { @purchases.count(bought => bought.growth == growth) <= 1 }
   // Nothing changes the seed or the mode, or takes back a day or a growth.
   claim every method {
     @seed == old @seed
@@ -110,9 +111,9 @@ pub fn Season.gains(self) -> Gains {
 
 // This is the dawn of the first day that isn't over.
 pub fn Season.dawn(self) -> Dawn {
-  claim result.seed == @seed and result.days_gone == @days.size and result.gains == @gains()
+  claim result.seed == @seed and result.days_gone == @days.size
   claim if @days.last() is some(yesterday) {
-    identical(result.memories, yesterday.memories)
+    identical(result.memories, yesterday.memories) and result.gains == @gains()
   } else {
     result == Dawn { seed: @seed }
   }
@@ -131,7 +132,9 @@ pub fn Season.end_day(edit self, forest: Forest) {
   }
 
   claim if counts {
-    every site: Site { @caught(site) == old @caught(site) + forest.earned(site) }
+    every site: Site {
+      @days[@days.size - 1].caught[Int(site)] == laws.caught(forest.shrews, site)
+    }
   }
 
   // Every shrew's memories are kept exactly.

@@ -207,6 +207,9 @@ fn take_turn(
   }
 
   claim every i in 0..supplies.size { supplies[i].licked >= old supplies[i].licked }
+  claim every pitcher: Pitcher {
+    supplies[Int(Site.yours)].lids[pitcher] <= old supplies[Int(Site.yours)].lids[pitcher]
+  }
 
   shrew.digest(now)
   if shrew.doing.seat() is some(seat) { shrew.feed(edit supplies[Int(seat.site)]) }
