@@ -11,7 +11,7 @@ data Settings { is_naturalist: Bool = false, is_muted: Bool = false }
 Settings is Json
 
 live records = storage.slot("records", Records {})
-live season_records = storage.slot("season_records", Records {})
+live season_records = storage.slot("season_records", Records {}, shows_notice: false)
 live settings = storage.slot("settings", Settings {})
 
 live latest_season =
@@ -56,6 +56,7 @@ fn read_season(text: Str) -> Season?? { some(try replay.read(text)) }
 
 pub live is_season_damaged = @latest_season.is_unreadable
 pub live has_season_failed = @latest_season.has_failed
+pub live has_best_season_failed = @season_records.has_failed
 
 // A slot keeps its last good value when its text is damaged while the page is open.
 pub live readable_season = if @is_season_damaged { none } else { @latest_season.value }

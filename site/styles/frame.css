@@ -53,3 +53,5 @@ body { background: var(--night) }
 .coach .urgent { background: var(--nectar); color: #2a1500; font-weight: 700 }
 
 .game .trouble { padding: 6px 12px; border-radius: 12px; background: #6b2a1c; color: var(--cream); font-size: 0.85rem; line-height: 1.3 }
+.game dialog.confirm { border-color: var(--line); background: var(--panel); color: var(--cream) }
+.game dialog.confirm .confirm-buttons button.danger { background: #a8382a }

@@ -52,6 +52,7 @@ test "one short doesn't set seed, and a naturalist's best season is kept apart" 
   tab.store(:local, "season_records", records)
   tab.click("Start day 4")
   wait_for_nightfall(tab)
+  expect tab.count(css("[role=alert]")) == 0
   expect tab.texts(css("#verdict, .best"))
     == ["No seed this season", "Your best season brought 130."]
   expect tab.has_text(css("dialog"), "You caught 119 in all")
@@ -61,4 +62,14 @@ test "one short doesn't set seed, and a naturalist's best season is kept apart" 
   tab.click("New season")
   expect tab.texts(css(".top-bar .season")) == ["Season: 0 of 120", "Day 1 of 4"]
   expect tab.count(css(".spurt, .rich-sap")) == 0
+}
+
+test "a season that can't be saved is played to its end, with one warning" {
+  set_time_limit(300s)
+  tab = open_season(third_night(21, true))
+  tab.set_storage_full(true)
+  tab.click("Start day 4")
+  wait_for_nightfall(tab)
+  expect tab.is_visible("You set seed!") and tab.count(css(".trouble")) == 1
+  expect not tab.screen().contains("Dismiss")
 }

@@ -3,7 +3,9 @@ import ../game
 import ../saved
 
 pub view SaveWarning() {
-  if game.season is not none and saved.has_season_failed {
+  current = game.season else return
+
+  if saved.has_season_failed or (current.is_finished() and saved.has_best_season_failed) {
     <p class="trouble" role="alert">
       "This season couldn't be saved. You can play on, but a reload may lose it."
     </p>
