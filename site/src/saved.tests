@@ -72,12 +72,22 @@ test "a damaged or impossible season isn't continued, and the bests are kept" wi
 }
 
 test "if a season's start can't be saved, the page says so and plays on" with test_tabs {
+  set_time_limit(240s)
   tab = open_tab(known_day)
   tab.click("Mute")
+  tab.store(:local, "season", json.encode(Season(6, true)))
+  tab.set_frame_rate(4)
   tab.set_storage_full(true)
-  tab.click("Start a season")
-  wait(1.5s)
+  tab.click("Start a new season")
+  tab.click("Replace it")
+  wait(1.6s)
   expect tab.has_text(role(:alert), "couldn't be saved") and tab.is_visible("Dusk in 2:44")
+
+  // The old save is still there, and isn't taken for another tab's.
+  tab.set_storage_full(false)
+  wait_for_nightfall(tab)
+  expect tab.count(role(:alert)) == 0 and tab.is_visible("Start day 2")
+  expect stored_season(tab).days.map(day => day.caught) == [[4, 11, 9, 6, 6]]
 }
 
 test "a purchase that can't be saved still counts, and is saved when there's room" with test_tabs {
