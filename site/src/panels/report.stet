@@ -6,7 +6,7 @@ import ../rules/accounts { Account, Verdict }
 import ../rules/forest { Forest }
 import ../rules/growth
 import ../rules/nectar
-import ../rules/season
+import ../rules/season { Season }
 import ../saved
 import ./harvest { Harvest }
 import ./mode_switch { ModeSwitch }
@@ -32,7 +32,8 @@ pub view Report(forest: Forest, on.close) {
     } else {
       <hgroup>
         <h2 id="verdict" tabindex="-1" autofocus>{headline(accounts.verdict(forest))}</h2>
-        <p>{moral(@earned, game.season is not none)}</p>
+        if @earned < growth.flower_price or game.season is none { <p>{moral(@earned)}</p> }
+        if game.season is some(current) { <p class="seed-news">{seed_news(current)}</p> }
       </hgroup>
     }
     <dl class="stats">
@@ -96,17 +97,20 @@ fn play_on() {
   }
 }
 
-fn moral(earned: Int, is_in_season: Bool) -> Text {
+fn moral(earned: Int) -> Text {
   short = growth.flower_price - earned
-  if short <= 0 and is_in_season {
-    return "It takes a whole season of days like that to set seed."
-  }
-
   if short <= 0 {
     return "Your seedlings will owe it all to good timing and regular customers."
   }
 
   "You were {short.with_noun("dropping", "droppings")} short of flowering. Save your nectar for the shrews that are nearly ready."
+}
+
+fn seed_news(current: Season) -> Text {
+  if current.shortfall() == 0 { return "You have enough droppings to set seed." }
+  more = current.shortfall().with_noun("more dropping", "more droppings")
+  if current.days_left() == 1 { return "To set seed, it takes {more} on the last day." }
+  "To set seed, it takes {more}, or {current.daily_need()} a day."
 }
 
 view GuestBook(rows: List<Account>) {

@@ -1,6 +1,7 @@
 import test_tabs { BrowserTab, css, wait }
-import ../helpers { expect_main_button_in_view, open_game, play_by_the_dials }
+import ../helpers { expect_main_button_in_view, open_game, open_season, play_by_the_dials }
 import ../rules/places { Site }
+import ../rules/players { play_from, season_of }
 
 with test_tabs
 
@@ -20,6 +21,8 @@ fn pen(tab: BrowserTab, selector: Str) -> List<Text> {
     tab.attribute(css(selector), name) else panic("a line has a {name}")
   })
 }
+
+fn under_the_verdict(tab: BrowserTab) -> List<Text> { tab.texts(css("#verdict ~ p")) }
 
 test "the report shows the day that was played" {
   set_time_limit(180s)
@@ -71,6 +74,8 @@ test "a player who does as the page says grows every pitcher, and flowers" {
   tab = open_game()
   play_by_the_dials(tab, () => tab.count(css("#verdict")) == 1)
   expect tab.texts(css("#verdict")) == ["You flowered!"]
+  expect under_the_verdict(tab)
+    == ["Your seedlings will owe it all to good timing and regular customers."]
   expect tab.count(css(".plant-yours .pitcher")) == 4 and tab.count(css(".flower")) == 1
   expect tab.texts(css(".goal")) == ["In flower"]
 }
@@ -81,4 +86,37 @@ test "the report's main button is in view without scrolling" {
   tab.set_frame_rate(4)
   wait(200s)
   expect_main_button_in_view(tab)
+}
+
+test "a night says what it still takes to set seed, whether or not you flowered" {
+  set_time_limit(120s)
+  expect under_the_verdict(open_season(season_of([4]))) == [
+    "You were 20 droppings short of flowering. Save your nectar for the shrews that are nearly ready.",
+    "To set seed, it takes 116 more droppings, or 39 a day.",
+  ]
+  expect under_the_verdict(open_season(season_of([24])))
+    == ["To set seed, it takes 96 more droppings, or 32 a day."]
+  expect under_the_verdict(open_season(season_of([26, 31])))
+    == ["To set seed, it takes 63 more droppings, or 32 a day."]
+  expect under_the_verdict(open_season(season_of([26, 31, 33])))
+    == ["To set seed, it takes 30 more droppings on the last day."]
+}
+
+test "a night says that 120 is enough, and that 119 isn't" {
+  set_time_limit(120s)
+  (in_all, news) = each(
+    (119, "To set seed, it takes 1 more dropping on the last day."),
+    (120, "You have enough droppings to set seed."),
+    (122, "You have enough droppings to set seed."),
+  )
+  var played = Season(19, true)
+  for _ in 0..2 {
+    played.begin_day()
+    played.end_day(play_from(played.dawn(), :frugal))
+    played.buy(:soft_rim)
+    played.buy(:rich_sap)
+  }
+
+  players.catch_in_a_day(edit played, in_all - played.caught(:yours))
+  expect under_the_verdict(open_season(played)) == [news]
 }

@@ -66,6 +66,24 @@ pub fn Season.has_set_seed(self) -> Bool {
   @is_finished() and @caught(:yours) >= seed_price
 }
 
+// Returns how many more droppings it takes to set seed.
+pub fn Season.shortfall(self) -> Int {
+  claim if @caught(:yours) >= 120 { result == 0 } else { @caught(:yours) + result == 120 }
+
+  max(seed_price - @caught(:yours), 0)
+}
+
+pub fn Season.days_left(self) -> Int { length - @days.size }
+
+// Returns the least that sets seed if it's caught on each of the days that are left.
+pub fn Season.daily_need(self) -> Int {
+  require not @is_finished()
+  claim result >= 0 and @caught(:yours) + result * (4 - @days.size) >= 120
+  claim result == 0 or @caught(:yours) + (result - 1) * (4 - @days.size) < 120
+
+  @shortfall().ceil_div(@days_left())
+}
+
 pub fn Season.owns(self, growth: Growth) -> Bool {
   @purchases.any(bought => bought.growth == growth)
 }
