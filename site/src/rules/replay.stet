@@ -25,6 +25,12 @@ pub fn resume(saved: Season) -> Forest? {
     again.begin_day()
     forest = play(again.dawn(), day.presses)
     again.end_day(forest)
+
+    // The refunds come first, since they may have paid for that night's purchases.
+    for bought in saved.purchases {
+      if bought.given_back_on == again.days.size { again.give_back(bought.growth) }
+    }
+
     for bought in saved.purchases {
       if bought.night == again.days.size { again.buy(bought.growth) }
     }

@@ -2,7 +2,9 @@ import ./growth { Growth }
 import ./places { Site }
 import ./players { Style, play_from, season_of }
 
-type Plans = List<(Style, Growth)> where it.size <= 4
+// Each of these is given back if it's owned, and otherwise bought.
+type Wishes = List<Growth> where it.size <= 8
+type Plans = List<(Style, Wishes)> where it.size <= 4
 
 test "a season comes back as it was, at a dawn or on a night" (
   seed: Int,
@@ -12,11 +14,13 @@ test "a season comes back as it was, at a dawn or on a night" (
 ) {
   set_time_limit(120s)
   var season = Season(seed, has_hints), forest = Forest(seed)
-  for (style, wish) in plans {
+  for (style, wishes) in plans {
     season.begin_day()
     forest = play_from(season.dawn(), style)
     season.end_day(forest)
-    season.buy(wish)
+    for wish in wishes {
+      if season.owns(wish) { season.give_back(wish) } else { season.buy(wish) }
+    }
   }
 
   if is_day and not season.is_finished() {
@@ -29,6 +33,53 @@ test "a season comes back as it was, at a dawn or on a night" (
   expect loaded == season and resumed.dawn == forest.dawn
   expect resumed.now == forest.now and resumed.shrews == forest.shrews
   expect Site.all.all(site => resumed.supply(site) == forest.supply(site))
+}
+
+// Soft rim works on day 2, and its refund then helps to pay for two others.
+fn season_with_a_refund() -> Season {
+  var season = season_of([35])
+  season.buy(:soft_rim)
+  players.catch_in_a_day(edit season, 26)
+  season.give_back(:soft_rim)
+  for growth in [Growth.sweet_nectar, Growth.deep_well] { season.buy(growth) }
+  season
+}
+
+test "a growth that's been given back still works on the days that it was owned" {
+  var season = season_with_a_refund()
+  expect season.purse() == 16 and read(json.encode(season)) == season
+  expect resume(season)?.dawn.gains.growths == [Growth.soft_rim]
+
+  players.catch_in_a_day(edit season, 26)
+  season.give_back(:deep_well)
+  for growth in [Growth.soft_rim, Growth.deep_well] { season.buy(growth) }
+  expect season.purse() == 12 and read(json.encode(season)) == season
+  expect resume(season)?.dawn.gains.growths == [Growth.sweet_nectar, Growth.deep_well]
+}
+
+test "a save with a refund that couldn't have been made is refused" {
+  text = json.encode(season_with_a_refund())
+  rim = `{"growth":"soft_rim","night":1,"given_back_on":2},`
+  forged = each(
+    "",
+    rim + rim,
+    `{"growth":"soft_rim","night":1},`,
+    `{"growth":"soft_rim","night":1,"given_back_on":0},`,
+    `{"growth":"soft_rim","night":1,"given_back_on":1},`,
+    `{"growth":"soft_rim","night":1,"given_back_on":3},`,
+    `{"growth":"soft_rim","night":2,"given_back_on":2},`,
+    rim + `{"growth":"rich_sap","night":1,"given_back_on":2},`,
+  )
+  expect text.contains(rim) and read(text.replace(rim, forged)) is none
+}
+
+const older_save: [u8] = embed "before_giving_back.json"
+
+test "a season that was saved before growths could be given back still opens" {
+  var season = read(older_save.utf8_lossy()) else panic("an older save can be read")
+  expect season.day_number() == 3 and season.gains().growths == [:rich_sap]
+  season.give_back(:rich_sap)
+  expect season.purse() == season.caught(:yours) and read(json.encode(season)) == season
 }
 
 test "the largest and the smallest seeds are saved exactly" {

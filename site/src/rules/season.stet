@@ -17,8 +17,18 @@ pub type Catches = List<Size> where it.size == Site.all.size
 // This is a day as it was at nightfall. `caught` is in the order of the plants.
 pub data Day { caught: Catches, memories: Memories, presses: List<Press> }
 
-// The night after day 1 is night 1.
-pub data Purchase { growth: Growth, night: Int }
+// The night after day 1 is night 1. A purchase outlasts its growth, since the days that the growth
+// worked on have to be played again with it.
+pub data Purchase { growth: Growth, night: Int, given_back_on: Int? = none }
+
+fn Purchase.is_kept(self) -> Bool { @given_back_on is none }
+
+fn Purchase.keeps(self, growth: Growth) -> Bool { @growth == growth and @is_kept() }
+
+// This is what it has cost, after any refund.
+fn Purchase.outlay(self) -> Int {
+  if @is_kept() { @growth.cost } else { 0 }
+}
 
 // `days` has those that are over. Unless it's night, the next one has begun.
 pub type Season {
@@ -29,16 +39,19 @@ pub type Season {
   pub readonly is_night: Bool,
 }
   claim if @is_night { 1 <= @days.size <= length } else { @days.size < length }
-  // Every growth has been paid for, and none twice.
-  claim @purchases.sum(bought => bought.growth.cost) <= @days.sum(day => day.caught[0])
-  claim every growth in Growth.all { @purchases.count(bought => bought.growth == growth) <= 1 }
-  // Nothing changes the seed or the mode, or takes back a day or a growth.
+  // Every growth that's owned has been paid for, and none is owned twice.
+  claim @purchases.sum(bought => bought.outlay()) <= @days.sum(day => day.caught[0])
+  claim every growth in Growth.all { @purchases.count(bought => bought.keeps(growth)) <= 1 }
+  // Nothing changes the seed or the mode, or takes back a day.
   claim every method {
     @seed == old @seed
       and @has_hints == old @has_hints
       and @days.size >= old @days.size
       and @days[..old @days.size] == old @days
-      and every bought in old @purchases { @purchases.has(bought) }
+  }
+  // Nothing but giving it back takes a growth away.
+  claim every method except [give_back] {
+    every bought in old @purchases { @purchases.has(bought) }
   }
 
 pub Season is Json
@@ -84,16 +97,14 @@ pub fn Season.daily_need(self) -> Int {
   @shortfall().ceil_div(@days_left())
 }
 
-pub fn Season.owns(self, growth: Growth) -> Bool {
-  @purchases.any(bought => bought.growth == growth)
-}
+pub fn Season.owns(self, growth: Growth) -> Bool { @purchases.any(bought => bought.keeps(growth)) }
 
 pub fn Season.purse(self) -> Int {
   claim result >= 0
   claim result
     == @caught(:yours) - Growth.all.sum(growth => if @owns(growth) { growth.cost } else { 0 })
 
-  @caught(:yours) - @purchases.sum(bought => bought.growth.cost)
+  @caught(:yours) - @purchases.sum(bought => bought.outlay())
 }
 
 // Returns the rival that caught most, and of those that tie, the first.
@@ -122,7 +133,7 @@ pub fn Season.gains(self) -> Gains {
 
   Gains {
     caught: @caught(:yours),
-    growths: @purchases.map(bought => bought.growth),
+    growths: @purchases.filter(bought => bought.is_kept()).map(bought => bought.growth),
     spurts: @days[..min(@days.size, length - 1)].map(day => day.best_rival()),
   }
 }
@@ -186,6 +197,34 @@ pub fn Season.buy(edit self, growth: Growth) {
   claim identical(@days, old @days) and @is_night == old @is_night
 
   if @can_buy(growth) { @purchases.push(Purchase { growth, night: @days.size }) }
+}
+
+pub fn Season.give_back(edit self, growth: Growth) {
+  spec is_refunded = old @is_night and old @days.size < 4 and old @owns(growth)
+  claim if is_refunded {
+    not @owns(growth) and @purse() == old @purse() + growth.cost and @can_buy(growth)
+  } else {
+    identical(self, old self)
+  }
+
+  claim every other: Growth { other == growth or @owns(other) == old @owns(other) }
+
+  // The catch that opens the pitchers, the shrews' memories and the rivals that grew all stay.
+  claim identical(@days, old @days) and @is_night == old @is_night
+  claim @dawn().gains.caught == old @dawn().gains.caught
+  claim identical(@dawn().memories, old @dawn().memories)
+  claim @dawn().gains.spurts == old @dawn().gains.spurts
+
+  if not @is_night or @is_finished() { return }
+  at = @purchases.find_where(bought => bought.keeps(growth)) else return
+  tonight = @days.size
+
+  // One that has never worked is forgotten, so that no number of second thoughts swells the save.
+  if @purchases[at].night == tonight {
+    _ = @purchases.remove(at)
+  } else {
+    @purchases[at].given_back_on = tonight
+  }
 }
 
 pub fn Season.begin_day(edit self) {

@@ -43,6 +43,61 @@ test "a catch of 34 buys only one of them" {
   expect season.purse() == 19 and not season.owns(:deep_well)
 }
 
+test "giving Rich sap back pays for Soft rim, and only Soft rim works the next day" {
+  var season = season_of([35])
+  season.buy(:rich_sap)
+  expect season.purse() == 20 and not season.can_buy(:soft_rim)
+  for _ in 0..2 {
+    season.give_back(:rich_sap)
+    expect season.purse() == 35 and Growth.all.all(growth => season.can_buy(growth))
+  }
+
+  season.buy(:soft_rim)
+  expect season.purse() == 5
+
+  second = play_from(season.dawn(), :idle)
+  expect your_rate(second) * 20 == nectar.drop * 8 / 10
+  visits = second.shrews.flat_map(shrew => shrew.visits.filter(visit => visit.seat.site == :yours))
+  expect not visits.is_empty() and visits.all(visit => visit.dry_ticks == 40)
+}
+
+test "giving one growth back leaves the other, and the season's catch" {
+  var season = season_of([35])
+  for growth in [Growth.rich_sap, Growth.deep_well] { season.buy(growth) }
+  season.give_back(:deep_well)
+  expect season.purse() == 20 and season.owns(:rich_sap) and season.caught(:yours) == 35
+
+  second = Forest.at(season.dawn())
+  expect second.pitcher_count(:yours) == 4 and second.supply(:yours).reserve == 15 * nectar.drop
+  expect your_rate(second) * 20 == nectar.drop * 9 / 10
+}
+
+test "an earlier night's growth is refunded in full, and second thoughts don't swell the save" {
+  var season = season_of([26])
+  season.buy(:deep_well)
+  catch_in_a_day(edit season, 31)
+  season.give_back(:deep_well)
+  given_back = copy season
+  for _ in 0..100 {
+    expect season.purse() == 57 and season == given_back
+    season.buy(:deep_well)
+    expect season.purse() == 37
+    season.give_back(:deep_well)
+  }
+
+  expect Forest.at(season.dawn()).supply(:yours).reserve == 15 * nectar.drop
+}
+
+test "nothing can be given back by day, or after the last day" {
+  var season = season_of([35])
+  season.buy(:rich_sap)
+  for wanted in each([], [26, 26, 26]) { catch_in_a_day(edit season, wanted) }
+  season.begin_day()
+  before = copy season
+  season.give_back(:rich_sap)
+  expect season == before and season.owns(:rich_sap)
+}
+
 fn day_of(caught: Catches) -> Day {
   Day { caught, memories: Dawn { seed: 0 }.memories, presses: [] }
 }
@@ -97,11 +152,13 @@ fn expectation(before: Int?, licks: Int, is_doubled: Bool) -> Int {
   if given > expected { (expected + given) / 2 } else { (expected * 3 + given) / 4 }
 }
 
-type Wishes = List<Growth> where it.size <= 4
+type Wish = buy(Growth) | give_back(Growth)
+type Wishes = List<Wish> where it.size <= 12
 type Plans = List<(Style, Wishes)> where it.size == 4
 
-test "a whole season keeps its books, whatever is bought" (seed: Int, plans: Plans) {
+test "a whole season keeps its books, whatever is bought or given back" (seed: Int, plans: Plans) {
   set_time_limit(120s)
+  prices = [15, 20, 25, 30]
   var season = Season(seed, true), purse = 0, owned = List<Growth>()
   var expected = List.filled(8, List<Int?>.filled(5, none))
   for days_gone, (style, wishes) in plans {
@@ -123,12 +180,24 @@ test "a whole season keeps its books, whatever is bought" (seed: Int, plans: Pla
 
     purse += day.earned(:yours)
     for wish in wishes {
-      season.buy(wish)
-      price = [15, 20, 25, 30][Int(wish)]
-      if days_gone < 3 and purse >= price and not owned.has(wish) {
-        purse -= price
-        owned.push(wish)
+      match wish {
+        :buy(growth) => {
+          season.buy(growth)
+          if days_gone < 3 and purse >= prices[Int(growth)] and not owned.has(growth) {
+            purse -= prices[Int(growth)]
+            owned.push(growth)
+          }
+        }
+        :give_back(growth) => {
+          season.give_back(growth)
+          if days_gone < 3 and owned.has(growth) {
+            purse += prices[Int(growth)]
+            owned.retain(other => other != growth)
+          }
+        }
       }
+
+      expect season.purse() == purse
     }
 
     expect season.purse() == purse and season.gains().growths == owned
