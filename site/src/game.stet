@@ -83,6 +83,8 @@ pub fn continue_season() {
 
 pub fn buy(growth: Growth) { _ = change_season(it => it.buy(growth)) }
 
+pub fn give_back(growth: Growth) { _ = change_season(it => it.give_back(growth)) }
+
 pub fn start_next_day() {
   if change_season(it => it.begin_day()) { start_again() }
 }

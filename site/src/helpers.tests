@@ -1,5 +1,5 @@
 import json
-import test_tabs { BrowserTab, css, open_tab, wait }
+import test_tabs { BrowserTab, css, open_blank_tab, open_tab, wait }
 import ./rules/cast { Name }
 import ./rules/places { Site }
 import ./rules/season { Season }
@@ -16,8 +16,10 @@ pub fn open_game() -> BrowserTab {
 }
 
 // Opens the page on another seed than the season's, and continues the season from its save.
-pub fn open_season(saved: Season) -> BrowserTab {
-  tab = open_tab("/?seed=77")
+pub fn open_season(saved: Season, has_touch_screen: Bool = false) -> BrowserTab {
+  tab = open_blank_tab()
+  if has_touch_screen { tab.add_touch_screen() }
+  tab.visit("/?seed=77")
   tab.store(:local, "settings", `{"is_muted":true}`)
   tab.store(:local, "season", json.encode(saved))
   continue_season(tab)

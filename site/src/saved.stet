@@ -72,7 +72,7 @@ pub fn read_season_again() { @latest_season.read_again() }
 pub fn replace_season(take fresh: Season) { @latest_season.set(fresh) }
 
 // Saves `next` only in place of the season that it came from, or of none. Returns false if another
-// tab has saved something else, so that only one tab's day or purchase ever counts.
+// tab has saved something else, so that only one tab's day, purchase or refund ever counts.
 pub fn move_season_on(was: Season, next: Season) -> Bool {
   @latest_season.change(it => {
     if it is some(latest) and latest != was { return false }

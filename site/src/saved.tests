@@ -124,7 +124,8 @@ test "a second tab gives way when the first buys, and continues with what was bo
   first.click("Soft rim: buy for 30")
   expect was_overtaken(second) and not was_overtaken(first)
   second.click("Continue the season")
-  expect second.texts(css("#purse strong")) == ["5"] and second.is_visible("Soft rim: owned")
+  expect second.texts(css("#purse strong")) == ["5"]
+    and second.is_visible("Soft rim: give back for 30")
   second.click("Start day 2")
   expect was_overtaken(first) and second.is_visible("Day 2 of 4")
 }

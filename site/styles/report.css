@@ -36,7 +36,10 @@ dialog.report {
 .night h3 strong { color: var(--nectar) }
 .rival-news { color: var(--sage) }
 .growths { display: grid; grid-template-columns: repeat(4, minmax(0, 1fr)); gap: 8px; margin: 0; padding: 0; list-style: none }
-.growths li { display: grid; grid-template-rows: auto 1fr auto; gap: 4px; margin: 0; padding: 10px; border: 1px solid #48735d; border-radius: 12px }
+.growths li { position: relative; display: grid; grid-template: auto 1fr auto / minmax(0, 1fr); gap: 4px; margin: 0; padding: 10px; border: 1px solid #48735d; border-radius: 12px }
 .growths small { color: var(--sage); line-height: 1.25 }
 .growths .owned { border-color: #c3d955 }
-.report .growths li button:enabled { background: #c3d955; color: var(--night); font-weight: 700 }
+.owned-mark { position: absolute; top: -0.5em; right: 10px; padding-inline: 4px; background: var(--panel); color: #c3d955; font-size: 0.75rem; line-height: 1 }
+/* On a phone, "Give back" and its price take two lines, in a button of the same size. */
+.growths button { padding: 0 6px; line-height: 1; white-space: normal; text-wrap: balance; user-select: none; -webkit-user-select: none }
+.report .growths li:not(.owned) button:enabled { background: #c3d955; color: var(--night); font-weight: 700 }

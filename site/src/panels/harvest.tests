@@ -35,6 +35,7 @@ test "the last report gives every plant's catches, and leaves nothing to buy or 
   ]
   expect tab.count(css(".growths, .rival-news")) == 0 and tab.count(css(".spurt")) == 3
   expect tab.is_visible("Day 4: A lean day")
+  expect not tab.screen().contains("Give back") and tab.count(css(".seed-news")) == 0
   expect_main_button_in_view(tab)
   tab.resize(320, 568)
   expect not tab.overflows_horizontally(css(".tallies, .tallies :has(> table)"))

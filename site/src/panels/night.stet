@@ -22,21 +22,29 @@ fn rival_news(current: Season) -> Text {
 }
 
 view Offer(current: Season, offer: Growth) {
-  <li class.owned={current.owns(offer)}>
+  live is_owned = current.owns(offer)
+
+  fn press(is_by_key: Bool) {
+    if @is_owned { game.give_back(offer) } else { game.buy(offer) }
+
+    // The keyboard moves to the button that replaces this one. That can scroll the report, so after
+    // a click or a tap the focus is left to fall on the card.
+    if is_by_key { Window.focus("offer-{offer.name}") }
+  }
+
+  <li class.owned={@is_owned} tabindex="-1">
     <strong>{offer.label}</strong>
     <small>{offer.effect}</small>
+    if @is_owned { <span class="owned-mark">"Owned"</span> }
+    // The key replaces the button at each press, so Stet drops the rest of a double click or tap.
     <button
-      aria-label={
-        if current.owns(offer) {
-          "{offer.label}: owned"
-        } else {
-          "{offer.label}: buy for {offer.cost}"
-        }
-      }
-      disabled={not current.can_buy(offer)}
-      on.click={game.buy(offer)}
+      id="offer-{offer.name}"
+      key={@is_owned}
+      aria-label="{offer.label}: {if @is_owned { "give back" } else { "buy" }} for {offer.cost}"
+      disabled={not @is_owned and not current.can_buy(offer)}
+      on.click={press(event.click_count == 0)}
     >
-      if current.owns(offer) { "Owned" } else { "Buy for {offer.cost}" }
+      if @is_owned { "Give back for {offer.cost}" } else { "Buy for {offer.cost}" }
     </button>
   </li>
 }

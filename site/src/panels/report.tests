@@ -36,6 +36,7 @@ test "the report shows the day that was played" {
   expect tab.has_text(css("dialog"), "You were 16 droppings short")
   expect tab.texts(css(".report dd")) == ["8 of 75", "102.8", "44%", "8"]
   expect tab.is_visible("A new best!")
+  expect not tab.screen().contains("Give back") and tab.count(css(".seed-news")) == 0
   expect tab.texts(css(".race li")) == ["Macro 8", "You 8", "Lowii 3", "Ephi 3", "Rajah 2"]
   expect tab.texts(css(".sign")) == ["Lowii 3", "Rajah 2", "Macro 8", "Ephi 3"]
   expect tab.texts(css(".report tbody tr:first-child td")) == ["Lada", "9", "24.3", "3"]
