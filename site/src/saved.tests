@@ -106,6 +106,20 @@ test "a purchase that can't be saved still counts, and is saved when there's roo
   expect tab.texts(css(".gauge strong")) == ["30 drops"] and tab.count(css(".rich-sap")) == 1
 }
 
+test "giving back that can't be saved still counts, and is saved when there's room" with test_tabs {
+  set_time_limit(120s)
+  tab = open_season(season_of([35]))
+  tab.click("Deep well: buy for 20")
+  tab.set_storage_full(true)
+  tab.click("Deep well: give back for 20")
+  expect tab.has_text(css("dialog [role=alert]"), "couldn't be saved")
+  expect tab.texts(css("#purse strong")) == ["35"]
+
+  tab.set_storage_full(false)
+  tab.click("Start day 2")
+  expect tab.count(role(:alert)) == 0 and stored_season(tab).purse() == 35
+}
+
 fn stored_season(tab: BrowserTab) -> Season {
   replay.read(tab.stored(:local, "season") else "") else panic("a good season is saved")
 }
@@ -138,6 +152,45 @@ test "a tab that hasn't heard of another's purchase can neither spend it again n
   elsewhere.buy(:soft_rim)
   tab.store(:local, "season", json.encode(elsewhere), is_heard: false)
   tab.click(each("Sweet nectar: buy for 25", "Start day 2"))
+  expect was_overtaken(tab) and stored_season(tab) == elsewhere
+}
+
+test "a second tab gives way when the first gives back" with test_tabs {
+  set_time_limit(120s)
+  var played = season_of([35])
+  played.buy(:soft_rim)
+  first = open_season(played)
+  second = open_tab("/")
+  second.click("Continue the season")
+  first.click("Soft rim: give back for 30")
+  expect was_overtaken(second) and not was_overtaken(first)
+  second.click("Continue the season")
+  expect second.texts(css("#purse strong")) == ["35"]
+}
+
+test "a growth that's given back in two tabs is refunded once" with test_tabs {
+  set_time_limit(120s)
+  var elsewhere = season_of([35])
+  elsewhere.buy(:soft_rim)
+  tab = open_season(elsewhere)
+  elsewhere.give_back(:soft_rim)
+  elsewhere.buy(:deep_well)
+  tab.store(:local, "season", json.encode(elsewhere), is_heard: false)
+  tab.click(each("Soft rim: give back for 30", "Start day 2"))
+  expect was_overtaken(tab) and stored_season(tab) == elsewhere
+  tab.click("Continue the season")
+  expect tab.texts(css("#purse strong")) == ["15"] and tab.is_disabled("Soft rim: buy for 30")
+}
+
+test "a tab that's left on the night can't give back once another has begun the day"
+    with test_tabs {
+  set_time_limit(120s)
+  var elsewhere = season_of([35])
+  elsewhere.buy(:soft_rim)
+  tab = open_season(elsewhere)
+  elsewhere.begin_day()
+  tab.store(:local, "season", json.encode(elsewhere), is_heard: false)
+  tab.click("Soft rim: give back for 30")
   expect was_overtaken(tab) and stored_season(tab) == elsewhere
 }
 
