@@ -104,7 +104,15 @@ pub fn Season.purse(self) -> Int {
   claim result
     == @caught(:yours) - Growth.all.sum(growth => if @owns(growth) { growth.cost } else { 0 })
 
+  proof outlay_by_growth(@purchases)
   @caught(:yours) - @purchases.sum(bought => bought.outlay())
+}
+
+proof fn outlay_by_growth(purchases: [Purchase]) {
+  claim purchases.sum(bought => bought.outlay())
+    == Growth.all.sum(growth => growth.cost * purchases.count(bought => bought.keeps(growth)))
+
+  if purchases.size > 0 { outlay_by_growth(purchases[..purchases.size - 1]) }
 }
 
 // Returns the rival that caught most, and of those that tie, the first.
@@ -201,19 +209,18 @@ pub fn Season.buy(edit self, growth: Growth) {
 
 pub fn Season.give_back(edit self, growth: Growth) {
   spec is_refunded = old @is_night and old @days.size < 4 and old @owns(growth)
-  claim if is_refunded {
-    not @owns(growth) and @purse() == old @purse() + growth.cost and @can_buy(growth)
-  } else {
-    identical(self, old self)
+  claim if is_refunded { not @owns(growth) } else { identical(self, old self) }
+  claim if is_refunded and @purse() returns after {
+    after == old @purse() + growth.cost and @can_buy(growth)
   }
 
   claim every other: Growth { other == growth or @owns(other) == old @owns(other) }
 
   // The catch that opens the pitchers, the shrews' memories and the rivals that grew all stay.
   claim identical(@days, old @days) and @is_night == old @is_night
-  claim @dawn().gains.caught == old @dawn().gains.caught
-  claim identical(@dawn().memories, old @dawn().memories)
-  claim @dawn().gains.spurts == old @dawn().gains.spurts
+  claim if @gains() returns after {
+    after.caught == old @gains().caught and after.spurts == old @gains().spurts
+  }
 
   if not @is_night or @is_finished() { return }
   at = @purchases.find_where(bought => bought.keeps(growth)) else return
