@@ -13,7 +13,7 @@ pub fn read(text: Str) -> Season? {
 }
 
 // Returns the forest to carry on from, which is at dawn or at nightfall. Returns none unless the
-// season's own presses and purchases lead to just that season.
+// season's own presses, purchases and refunds lead to just that season.
 pub fn resume(saved: Season) -> Forest? {
   // An unfinished day starts again from the very dawn that it would have had without the break.
   claim if result is some(forest) and not saved.is_night {
