@@ -62,7 +62,7 @@ other browser or real phone was tried.
 ### For the owner to decide
 
 - **Should a change to the game's numbers cost players their seasons?** README.md names this gap. In
-  a scratch copy, changing `curiosity` from 6 to 7 made a good save of two days unreadable. The page
+  a scratch copy, changing `curiosity` from 6 to 7 made a good save of three days unreadable. The page
   calls such a save "damaged".
 - **Is half a second on one spot enough for a double press?** Two clicks 550 ms apart count as two,
   even when the browser reports a double click, as it does for someone who has slowed that setting.
