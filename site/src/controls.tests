@@ -1,5 +1,6 @@
 import test_tabs { BrowserTab, css, open_blank_tab, wait }
-import ./helpers { is_oozing, open_game, play_by_the_dials }
+import ./helpers { is_oozing, open_game, open_season, play_by_the_dials }
+import ./rules/players { season_of }
 
 with test_tabs
 
@@ -127,11 +128,79 @@ test "on a grown plant, each key, button and pitcher oozes on its own lid and no
     expect tab.texts(oozing) == [number]
     tab.key_up("enter")
 
-    for target in ["Ooze pitcher {number}", css(`.handle[x="` + "{238 + 132 * pitcher}" + `"]`)] {
+    for target in ["Ooze pitcher {number}", handle(pitcher)] {
       tab.hover(target)
       tab.pointer_down()
       expect tab.texts(oozing) == [number]
       tab.pointer_up()
     }
   }
+}
+
+fn handle(pitcher: Int) -> Text { css(`.handle[x="` + "{238 + 132 * pitcher}" + `"]`) }
+
+fn oozing_pitchers(tab: BrowserTab) -> List<Int> {
+  [0, 1, 2, 3].filter(
+    pitcher => tab.attribute("Ooze pitcher {pitcher + 1}", "aria-pressed") == "true"
+  )
+}
+
+fn has_scrolled(tab: BrowserTab) -> Bool { tab.bounding_box(css(".game")).y != 0.0 }
+
+fn hold(tab: BrowserTab, target: Str, finger: Int = 1) {
+  box = tab.bounding_box(target)
+  tab.finger_down(target, box.width / 2.0, box.height / 2.0, finger: finger)
+}
+
+// Slides a finger to a point that's this far from the target's middle.
+fn slide(tab: BrowserTab, target: Str, right: F64, down: F64, finger: Int = 1) {
+  box = tab.bounding_box(target)
+  tab.finger_move(target, box.width / 2.0 + right, box.height / 2.0 + down, finger: finger)
+}
+
+// All four pitchers are open on this day.
+fn open_second_day() -> BrowserTab {
+  tab = open_season(season_of([35]), has_touch_screen: true)
+  tab.click("Start day 2")
+  tab.resize(390, 700)
+  tab
+}
+
+test "a finger that slides on a pitcher in the picture keeps its guest until it pays" {
+  set_time_limit(120s)
+  (width, height) = each((390, 700), (844, 390))
+  (right, down) = each((0.0, -20.0), (20.0, 0.0))
+  tab = open_game(has_touch_screen: true)
+  tab.resize(width, height)
+  tab.set_frame_rate(10)
+  wait(3.6s)
+  expect guest(tab)[0] == "Pip"
+  hold(tab, handle(0))
+  wait(1s)
+  slide(tab, handle(0), right, down)
+  wait(4.7s)
+  expect tab.texts(css("[role=timer], .progress strong")) == ["1", "Dusk in 2:36"]
+  expect is_oozing(tab) and not has_scrolled(tab)
+  tab.finger_up()
+  expect not is_oozing(tab)
+}
+
+test "of two fingers in the picture, one slides and lifts, and only its own pitcher stops" {
+  set_time_limit(120s)
+  tab = open_second_day()
+  hold(tab, handle(0), finger: 1)
+  hold(tab, handle(2), finger: 2)
+  slide(tab, handle(2), 0.0, -30.0, finger: 2)
+  expect oozing_pitchers(tab) == [0, 2]
+  tab.finger_up(finger: 2)
+  expect oozing_pitchers(tab) == [0]
+}
+
+test "a swipe that starts elsewhere in the picture scrolls the page" {
+  set_time_limit(120s)
+  tab = open_second_day()
+  (x, y) = each((10.0, 300.0), (195.0, 180.0), (380.0, 300.0))
+  tab.finger_down(css(".stage"), x, y)
+  tab.finger_move(css(".stage"), x, y - 150.0)
+  expect has_scrolled(tab) and not is_oozing(tab)
 }

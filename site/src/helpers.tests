@@ -1,5 +1,5 @@
 import json
-import test_tabs { BrowserTab, css, open_blank_tab, open_tab, wait }
+import test_tabs { BrowserTab, css, open_blank_tab, wait }
 import ./rules/cast { Name }
 import ./rules/places { Site }
 import ./rules/season { Season }
@@ -8,8 +8,10 @@ import ./rules/season { Season }
 pub const known_day = "/?seed=5"
 
 // The game is muted, since sound would move the test to Chromium, which is slower.
-pub fn open_game() -> BrowserTab {
-  tab = open_tab(known_day)
+pub fn open_game(has_touch_screen: Bool = false) -> BrowserTab {
+  tab = open_blank_tab()
+  if has_touch_screen { tab.add_touch_screen() }
+  tab.visit(known_day)
   tab.click("Mute")
   tab.click("Open for the day")
   tab
