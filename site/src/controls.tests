@@ -1,5 +1,6 @@
 import test_tabs { BrowserTab, css, open_blank_tab, wait }
 import ./helpers { is_oozing, open_game, open_season, play_by_the_dials }
+import ./rules/places { Pitcher }
 import ./rules/players { season_of }
 
 with test_tabs
@@ -203,4 +204,44 @@ test "a swipe that starts elsewhere in the picture scrolls the page" {
   tab.finger_down(css(".stage"), x, y)
   tab.finger_move(css(".stage"), x, y - 150.0)
   expect has_scrolled(tab) and not is_oozing(tab)
+}
+
+// `elsewhere` is in the picture, away from the player's pitchers.
+type Spot = picture(Pitcher) | button(Pitcher) | elsewhere
+type Finger = Int where 1 <= it <= 3
+
+// A finger that's up lands on the spot. One that's down lifts, or slides this far from where it
+// landed.
+data Touch { finger: Finger, spot: Spot, lifts: Bool, right: i8, down: i8 }
+type Touches = List<Touch> where 8 <= it.size <= 16
+
+fn Spot.target(self) -> Text {
+  match self {
+    :picture(pitcher) => handle(pitcher)
+    :button(pitcher) => "Ooze pitcher {pitcher + 1}"
+    :elsewhere => css(".stage")
+  }
+}
+
+test "just the pitchers that fingers landed on ooze, wherever any finger slides" (
+  touches: Touches,
+) {
+  set_time_limit(240s)
+  tab = open_second_day()
+  var fingers = Map<Finger, Spot>()
+  for touch in touches {
+    if fingers.get(touch.finger) is not some(spot) {
+      hold(tab, touch.spot.target(), finger: touch.finger)
+      fingers[touch.finger] = touch.spot
+    } else if touch.lifts {
+      tab.finger_up(finger: touch.finger)
+      _ = fingers.swap_remove(touch.finger)
+    } else {
+      slide(tab, spot.target(), F64(touch.right), F64(touch.down), finger: touch.finger)
+    }
+
+    expect oozing_pitchers(tab) == [0, 1, 2, 3].filter(pitcher => {
+      fingers.any((_, spot) => spot is :picture(held) | :button(held) and held == pitcher)
+    })
+  }
 }
