@@ -17,6 +17,8 @@ view Page() {
     on.keyup={controls.release_key(event)}
     on.pointerup={controls.release_pointer(event)}
     on.pointercancel={controls.release_pointer(event)}
+    on.touchend={controls.release_touches(event)}
+    on.touchcancel={controls.release_touches(event)}
   >
     <TopBar/>
     <div class="stage">

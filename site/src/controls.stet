@@ -1,10 +1,11 @@
 // Which of the ooze buttons are being held, by keys, fingers or the mouse.
+import browser
 import ./rules/forest { Forest }
 import ./rules/places { Pitcher }
 import ./rules/targets { Target }
 
 // Each key and each finger lets go by itself, so two of them can hold the same pitcher.
-type Grip = by_key(code: Text) | by_pointer(id: Int)
+type Grip = by_key(code: Text) | by_pointer(id: Int) | by_touch(id: Int)
 
 var grips = Map<Grip, Target>()
 
@@ -23,6 +24,21 @@ pub fn press_pointer(event: PointerEvent, target: Target) {
 }
 
 pub fn release_pointer(event: PointerEvent) { _ = @grips.swap_remove(:by_pointer(event.id)) }
+
+// While one finger scrolls the page, the browser reports the others only by touch events.
+pub fn press_touches(event: BasicEvent, target: Target) {
+  for touch in touch_event(event).target_touches { @grips[:by_touch(touch.identifier)] = target }
+}
+
+pub fn release_touches(event: BasicEvent) {
+  for touch in touch_event(event).changed_touches {
+    _ = @grips.swap_remove(:by_touch(touch.identifier))
+  }
+}
+
+fn touch_event(event: BasicEvent) -> TouchEvent {
+  browser.event_of(event.handle)?.as<TouchEvent>() else panic("only touch handlers call this")
+}
 
 pub fn release_all() { @grips = Map<Grip, Target>() }
 

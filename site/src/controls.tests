@@ -1,3 +1,4 @@
+import random
 import test_tabs { BrowserTab, css, open_blank_tab, wait }
 import ./helpers { is_oozing, open_game, open_season, play_by_the_dials }
 import ./rules/places { Pitcher }
@@ -208,12 +209,6 @@ test "a swipe that starts elsewhere in the picture scrolls the page" {
 
 // `elsewhere` is in the picture, away from the player's pitchers.
 type Spot = picture(Pitcher) | button(Pitcher) | elsewhere
-type Finger = Int where 1 <= it <= 3
-
-// A finger that's up lands on the spot. One that's down lifts, or slides this far from where it
-// landed.
-data Touch { finger: Finger, spot: Spot, lifts: Bool, right: i8, down: i8 }
-type Touches = List<Touch> where 8 <= it.size <= 16
 
 fn Spot.target(self) -> Text {
   match self {
@@ -223,25 +218,58 @@ fn Spot.target(self) -> Text {
   }
 }
 
-test "just the pitchers that fingers landed on ooze, wherever any finger slides" (
-  touches: Touches,
-) {
+test "just the pitchers that fingers landed on ooze, wherever any finger slides" {
   set_time_limit(240s)
   tab = open_second_day()
-  var fingers = Map<Finger, Spot>()
-  for touch in touches {
-    if fingers.get(touch.finger) is not some(spot) {
-      hold(tab, touch.spot.target(), finger: touch.finger)
-      fingers[touch.finger] = touch.spot
-    } else if touch.lifts {
-      tab.finger_up(finger: touch.finger)
-      _ = fingers.swap_remove(touch.finger)
+  var dice = random.new(each(1, 2)), fingers = Map<Int, Spot>()
+  for _ in 0..80 {
+    finger = 1 + dice.below(3)
+    if not fingers.has(finger) {
+      spot: Spot = match dice.below(3) {
+        0 => :picture(dice.below(4))
+        1 => :button(dice.below(4))
+        else => :elsewhere
+      }
+
+      hold(tab, spot.target(), finger: finger)
+      fingers[finger] = spot
+    } else if dice.below(2) == 0 {
+      tab.finger_up(finger: finger)
+      _ = fingers.swap_remove(finger)
     } else {
-      slide(tab, spot.target(), F64(touch.right), F64(touch.down), finger: touch.finger)
+      // It goes to any point of the screen.
+      stage = tab.bounding_box(css(".stage"))
+      (x, y) = (F64(dice.below(390)) - stage.x, F64(dice.below(700)) - stage.y)
+      tab.finger_move(css(".stage"), x, y, finger: finger)
     }
 
     expect oozing_pitchers(tab) == [0, 1, 2, 3].filter(pitcher => {
       fingers.any((_, spot) => spot is :picture(held) | :button(held) and held == pitcher)
     })
   }
+}
+
+test "a finger holds a pitcher even if it lands while another is scrolling the page" {
+  set_time_limit(120s)
+  tab = open_second_day()
+  tab.finger_down(css(".stage"), 10.0, 300.0)
+  tab.finger_move(css(".stage"), 10.0, 250.0)
+  hold(tab, each(handle(1), "Ooze pitcher 2"), finger: 2)
+  expect has_scrolled(tab) and oozing_pitchers(tab) == [1]
+  tab.finger_up(finger: 1)
+  expect oozing_pitchers(tab) == [1]
+  tab.finger_up(finger: 2)
+  expect not is_oozing(tab)
+}
+
+test "a finger lets go of a button whose guest has changed under it" {
+  set_time_limit(120s)
+  tab = open_game(has_touch_screen: true)
+  tab.set_frame_rate(4)
+  (words, button) = (tab.bounding_box(css("#pitcher-0 strong")), tab.bounding_box(first_button))
+  tab.finger_down(first_button, words.x - button.x + 5.0, words.y - button.y + 5.0)
+  wait(4s)
+  expect guest(tab)[0] == "Pip" and is_oozing(tab)
+  tab.finger_up()
+  expect not is_oozing(tab)
 }

@@ -35,6 +35,8 @@
 .ooze.ready { border-color: var(--nectar); box-shadow: 0 0 14px #ffc23366 }
 .ooze.ready small { color: var(--nectar); font-weight: 700 }
 .ooze[aria-pressed="true"] { border-color: var(--nectar); background: #4d3d0c; transform: translateY(2px) }
+/* A finger has to land on the button itself, since its lifting goes unheard if what it touched has gone. */
+.ooze > * { pointer-events: none }
 .ooze kbd { position: absolute; top: 6px; right: 6px }
 
 .occupant { display: flex; align-items: center; gap: 10px }
@@ -43,4 +45,5 @@
 .occupant small { color: var(--sage) }
 .patience { position: absolute; bottom: 0; left: 0; height: 6px; background: #ff8f7a; transition: width 0.05s linear }
 
-.handle { fill: transparent }
+/* A browser ignores touch-action on a shape that's inline. */
+.handle { display: block; fill: transparent }

@@ -40,6 +40,7 @@ view OozeButton(pitcher: Pitcher) {
     disabled={not @is_grown}
     on.pointerdown={controls.press_pointer(event, :one(pitcher))}
     on.pointermove={}
+    on.touchstart={controls.press_touches(event, :one(pitcher))}
     on.keydown.enter={controls.press_key(event, :one(pitcher))}
     on.contextmenu.prevent={}
   >

@@ -14,6 +14,7 @@ pub view Handles(pitcher_count: Int) {
       height="220"
       on.pointerdown={controls.press_pointer(event, :one(pitcher))}
       on.pointermove={}
+      on.touchstart={controls.press_touches(event, :one(pitcher))}
       on.contextmenu.prevent={}
     />
   }
