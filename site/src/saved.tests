@@ -1,5 +1,6 @@
 import test_tabs { BrowserTab, css, open_tab, role, wait }
 import ./helpers { continue_season, known_day, open_season, wait_for_nightfall }
+import ./rules/growth { Growth }
 import ./rules/players { season_of }
 
 test "the first screen shows the best day, unless there is none that can be read" with test_tabs {
@@ -230,4 +231,31 @@ test "a tab whose save has failed doesn't write over another tab's season" with 
   tab.store(:local, "season", json.encode(elsewhere), is_heard: each(true, false))
   tab.click("Deep well: buy for 20")
   expect stored_season(tab) == elsewhere and tab.has_text(role(:alert), "couldn't be saved")
+}
+
+test "a tab whose save has failed asks before a new season replaces another tab's" with test_tabs {
+  set_time_limit(240s)
+  first = open_season(season_of([26, 31, 33]))
+  first.set_storage_full(true)
+  first.click("Rich sap: buy for 15")
+  first.set_storage_full(false)
+  second = open_tab("/")
+  second.set_frame_rate(4)
+  second.click("Continue the season")
+  second.click("Soft rim: buy for 30")
+  first.click("Start day 4")
+  wait_for_nightfall(first)
+
+  first.click("New season")
+  expect first.is_visible("The night after day 3 of 4, with 90 caught.")
+  first.click("Keep it")
+  kept = stored_season(first)
+  expect kept.is_night and kept.day_number() == 3 and kept.caught(:yours) == 90
+  expect Growth.all.filter(growth => kept.owns(growth)) == [:soft_rim] and kept.purse() == 60
+  expect second.is_visible("Start day 4") and second.texts(css("#purse strong")) == ["60"]
+
+  first.click("New season")
+  first.click("Replace it")
+  expect stored_season(first) == Season(77, true) and was_overtaken(second)
+  expect first.is_visible("Day 1 of 4") and first.count(role(:alert)) == 0
 }
