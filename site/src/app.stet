@@ -8,7 +8,14 @@ import ./panels/notebook { Notebook }
 import ./panels/report { MainButton, Report }
 import ./panels/top_bar { TopBar }
 import ./panels/welcome { Welcome }
+import ./saved
 import ./scene/scene { Scene }
+
+// A new season is saved only if the storage has been found to hold no unfinished one, or the player
+// has said yes.
+claim before saved.replace_season(_) {
+  saved.find_unfinished_save returned none or dialog.confirm returned true
+}
 
 view Page() {
   <main

@@ -69,6 +69,12 @@ pub live unfinished_season = if @readable_season is some(latest) and not latest.
 
 pub fn read_season_again() { @latest_season.read_again() }
 
+// This goes to the storage itself, since a slot whose save has failed keeps to its own season.
+pub fn find_unfinished_save() -> Season? {
+  latest = try replay.read(try Storage.get(:local, "season"))
+  if latest.is_finished() { none } else { latest }
+}
+
 pub fn replace_season(take fresh: Season) { @latest_season.set(fresh) }
 
 // Saves `next` only in place of the season that it came from, or of none. Returns false if another

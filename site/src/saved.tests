@@ -259,3 +259,63 @@ test "a tab whose save has failed asks before a new season replaces another tab'
   expect stored_season(first) == Season(77, true) and was_overtaken(second)
   expect first.is_visible("Day 1 of 4") and first.count(role(:alert)) == 0
 }
+
+test "whatever a tab has played unsaved, it asks about the season that's in the save"
+    with test_tabs {
+  set_time_limit(300s)
+  own = season_of([26, 31, 33])
+  tab = open_season(own)
+  tab.set_storage_full(true)
+  button = each("New season", "Start a season", "Start a new season")
+  if button == "Start a new season" {
+    tab.click("Rich sap: buy for 15")
+  } else {
+    tab.click("Start day 4")
+    wait_for_nightfall(tab)
+  }
+
+  if button != "New season" { tab.click("Back to the opening page") }
+  tab.set_storage_full(false)
+  for (in_save, standing) in [
+    (own, "The night after day 3 of 4, with 90 caught."),
+    (season_of([35]), "The night after day 1 of 4, with 35 caught."),
+    (Season(6, false), "Dawn on day 1 of 4, with 0 caught, in naturalist mode."),
+  ] {
+    for is_heard in [false, true] {
+      tab.store(:local, "season", json.encode(in_save), is_heard: is_heard)
+      tab.click(button)
+      expect tab.has_text(css("dialog.confirm"), standing)
+      tab.click("Keep it")
+      expect stored_season(tab) == in_save
+    }
+  }
+}
+
+test "a yes doesn't count for a season that was saved while the question was open" with test_tabs {
+  set_time_limit(120s)
+  tab = open_season(Season(5, true))
+  tab.reload()
+  tab.click("Start a new season")
+  elsewhere = season_of([35])
+  tab.store(:local, "season", json.encode(elsewhere), is_heard: each(true, false))
+  tab.click("Replace it")
+  expect stored_season(tab) == elsewhere
+  expect tab.has_text(css("dialog.confirm"), "The night after day 1 of 4, with 35 caught.")
+  tab.click("Replace it")
+  expect stored_season(tab) == Season(77, true)
+}
+
+test "a new season that couldn't be saved never replaces one that's saved later" with test_tabs {
+  set_time_limit(240s)
+  tab = open_tab(known_day)
+  tab.click("Mute")
+  tab.set_frame_rate(4)
+  tab.set_storage_full(true)
+  tab.click("Start a season")
+  tab.set_storage_full(false)
+  elsewhere = season_of([35])
+  tab.store(:local, "season", json.encode(elsewhere))
+  wait_for_nightfall(tab)
+  tab.click("Start day 2")
+  expect stored_season(tab) == elsewhere and tab.has_text(role(:alert), "couldn't be saved")
+}
