@@ -28,8 +28,7 @@ fn standing(left: Season) -> Text {
 pub action ask_to_start_season() {
   skip if running
 
-  saved.read_season_again()
-  if saved.unfinished_season is some(left) {
+  while season_at_stake() is some(left) {
     is_sure = await dialog.confirm(
       "Replace your unfinished season?",
       detail: standing(left),
@@ -38,7 +37,16 @@ pub action ask_to_start_season() {
       is_destructive: true,
     )
     if not is_sure { return }
+
+    // Another tab may have saved meanwhile, and a yes is only for the season that was named.
+    if season_at_stake() == left { break }
   }
 
   game.start_season()
+}
+
+// That's the one in the save, or else one that this tab couldn't save.
+fn season_at_stake() -> Season? {
+  saved.read_season_again()
+  saved.find_unfinished_save() else saved.unfinished_season
 }
