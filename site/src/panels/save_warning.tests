@@ -1,0 +1,55 @@
+import test_tabs { BoundingBox, BrowserTab, css, role, wait }
+import ../helpers { open_season }
+import ../rules/players { season_of }
+
+with test_tabs
+
+fn is_inside(inner: BoundingBox, outer: BoundingBox) -> Bool {
+  outer.x <= inner.x <= outer.x + outer.width - inner.width
+    and outer.y <= inner.y <= outer.y + outer.height - inner.height
+}
+
+// The report's one warning shows whole, and over nothing that shows and can be pressed.
+fn expect_warning_in_report(tab: BrowserTab, words: Str) {
+  expect tab.has_text(role(:alert), words)
+  (warning, report) = (tab.bounding_box(role(:alert)), tab.bounding_box(css(".report")))
+  footer = tab.bounding_box(css(".report > footer"))
+  is_above_footer = is_inside(warning, BoundingBox { ..report, height: footer.y - report.y })
+  expect is_inside(warning, report) and (is_above_footer or is_inside(warning, footer))
+
+  // The footer hides the rest of the report, which scrolls behind it.
+  beside = if is_above_footer { ".report :is(button, label)" } else { ".report > footer button" }
+  expect not tab.bounding_boxes(css(beside)).any(box => box.overlaps(warning))
+}
+
+// Scrolls the report until the target is this far from its top (0.0) to its footer (1.0).
+fn scroll_report(tab: BrowserTab, target: Str, part: F64) {
+  (box, top) = (tab.bounding_box(target), tab.bounding_box(css(".report")).y)
+  room = tab.bounding_box(css(".report > footer")).y - top - box.height
+  tab.scroll_by(css(".report"), 0.0, box.y - top - room * part)
+  wait(1s)
+}
+
+// This aims at the report, since a step would scroll the target itself further into view.
+fn tap_in_report(tab: BrowserTab, target: Str) {
+  (box, report) = (tab.bounding_box(target), tab.bounding_box(css(".report")))
+  tab.finger_down(css(".report"), box.x - report.x + 20.0, box.y - report.y + box.height / 2.0)
+  tab.finger_up()
+}
+
+test "a purchase that can't be saved is told in view, and a double tap is still one press" {
+  set_time_limit(120s)
+  tab = open_season(season_of([35]), has_touch_screen: true)
+  tab.resize(390, 700)
+  tab.set_storage_full(true)
+  button = css("#offer-soft_rim")
+  scroll_report(tab, button, 0.5)
+  before = tab.bounding_box(button)
+  for _ in 0..2 {
+    tap_in_report(tab, button)
+    wait(0.2s)
+    expect tab.texts(css("#purse strong, #offer-soft_rim")) == ["5", "Give back for 30"]
+    expect_warning_in_report(tab, "This season couldn't be saved.")
+    expect tab.bounding_box(button) == before
+  }
+}
