@@ -53,3 +53,35 @@ test "a purchase that can't be saved is told in view, and a double tap is still 
     expect tab.bounding_box(button) == before
   }
 }
+
+test "the warning comes and goes in view, and moves no button, wherever the report is scrolled" {
+  set_time_limit(400s)
+  tab = open_season(season_of([35]), has_touch_screen: each(true, false))
+  for (width, height) in [
+    (320, 280), (320, 568), (640, 360), (641, 700), (844, 390), (1280, 1100),
+  ] {
+    tab.resize(width, height)
+    for (offer, part) in [
+      ("rich_sap", 0.0), ("deep_well", 1.0), ("soft_rim", 0.0), ("soft_rim", 1.0),
+    ] {
+      button = css("#offer-{offer}")
+      scroll_report(tab, button, part)
+      unmoved = css("#offer-{offer}, .report > footer, .report > footer button")
+      before = tab.bounding_boxes(unmoved)
+
+      // That's a purchase that fails, and then giving back that fails.
+      for is_full in [true, false, false, true, false, false] {
+        tab.set_storage_full(is_full)
+        tap_in_report(tab, button)
+        if is_full {
+          expect_warning_in_report(tab, "This season couldn't be saved.")
+        } else {
+          expect tab.count(role(:alert)) == 0
+        }
+
+        expect tab.bounding_boxes(unmoved) == before
+        wait(0.6s)
+      }
+    }
+  }
+}
