@@ -14,8 +14,10 @@ dialog.report {
 .report h2 { color: var(--nectar); font-size: 2rem; outline: none }
 /* The buttons stay in view while a report that's too tall for the window scrolls behind them. */
 .report > footer { position: sticky; z-index: 5; bottom: 0; align-items: center; margin-top: 0; padding-block: 12px 16px; border-top: 1px solid var(--line); background: var(--panel) }
+/* The footer always has room for two lines of a warning, so that one moves and covers nothing. */
+.warning-room { display: grid; flex: 1 1 0; place-items: center start; min-height: 2.25rem }
+.report .trouble { padding: 2px 8px; border-radius: 8px; font-size: 0.8rem; line-height: 1.2 }
 .report .new-best, .report .new-best > * { color: var(--nectar) }
-.report > .trouble { margin-bottom: 10px }
 .report > h3 { padding-bottom: 8px; font-size: 1.05rem }
 .report .details { display: grid; grid-template-columns: 1.15fr 1fr; align-items: center; gap: 24px }
 .report .details > * { min-width: 0 }

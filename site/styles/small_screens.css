@@ -43,6 +43,8 @@
   .occupant small { font-size: 0.72rem }
 
   .report h2 { font-size: 1.6rem }
+  .report > footer { row-gap: 4px; padding-block: 8px 6px }
+  .warning-room { flex-basis: 100%; order: 1; justify-items: end }
   .report .details { grid-template-columns: 1fr }
   .report .tallies :is(td, th):not(:first-child) { padding-inline-start: 0; font-size: 0.8rem }
   .report .tallies :is(td, th):not(:last-child) { padding-inline-end: 2px }

@@ -25,7 +25,6 @@ pub view Report(forest: Forest, on.close) {
   live earned = forest.earned(:yours)
 
   <dialog.AlertDialog class="report" aria-labelledby="verdict" on.close={on.close()}>
-    <SaveWarning/>
     if game.season is some(current) and current.is_finished() {
       <Harvest finished={current}/>
       <h3>"Day {season.length}: {headline(accounts.verdict(forest))}"</h3>
@@ -73,6 +72,7 @@ pub view Report(forest: Forest, on.close) {
       </button>
     </div>
     <footer>
+      <div class="warning-room"><SaveWarning/></div>
       <button on.click={on.close()}>"Look around"</button>
       <MainButton/>
     </footer>

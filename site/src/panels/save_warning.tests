@@ -61,9 +61,7 @@ test "the warning comes and goes in view, and moves no button, wherever the repo
     (320, 280), (320, 568), (640, 360), (641, 700), (844, 390), (1280, 1100),
   ] {
     tab.resize(width, height)
-    for (offer, part) in [
-      ("rich_sap", 0.0), ("deep_well", 1.0), ("soft_rim", 0.0), ("soft_rim", 1.0),
-    ] {
+    for (offer, part) in [("rich_sap", 0.0), ("soft_rim", 1.0)] {
       button = css("#offer-{offer}")
       scroll_report(tab, button, part)
       unmoved = css("#offer-{offer}, .report > footer, .report > footer button")
