@@ -1,5 +1,5 @@
 import test_tabs { BoundingBox, BrowserTab, css, role, wait }
-import ../helpers { open_season }
+import ../helpers { open_game, open_season, wait_for_nightfall }
 import ../rules/players { season_of }
 
 with test_tabs
@@ -82,4 +82,24 @@ test "the warning comes and goes in view, and moves no button, wherever the repo
       }
     }
   }
+}
+
+test "a best that can't be saved is told in view, and the next day plays as usual" {
+  set_time_limit(240s)
+  (width, height) = each((390, 700), (1280, 800))
+  tab = open_game(has_touch_screen: true)
+  tab.resize(width, height)
+  tab.set_frame_rate(4)
+  tab.set_storage_full(true)
+  wait_for_nightfall(tab)
+  expect tab.texts(css(".report dd"))[0] == "4 of 81"
+  expect not tab.is_visible("Dismiss")
+  expect_warning_in_report(tab, "Your best couldn't be saved.")
+
+  tab.tap("Play another day")
+  expect tab.is_visible("Dusk in 2:45") and tab.count(role(:alert)) == 0
+  tab.click("Mute")
+  expect tab.texts(role(:alert)) == ["Your settings couldn't be saved."]
+  expect not tab.bounding_boxes(css(".ooze"))
+    .any(box => box.overlaps(tab.bounding_box(role(:alert))))
 }
