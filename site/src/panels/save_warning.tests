@@ -1,5 +1,5 @@
-import test_tabs { BoundingBox, BrowserTab, css, role, wait }
-import ../helpers { open_game, open_season, wait_for_nightfall }
+import test_tabs { BoundingBox, BrowserTab, css, open_tab, role, wait }
+import ../helpers { known_day, open_game, open_season, wait_for_nightfall }
 import ../rules/players { season_of }
 
 with test_tabs
@@ -102,4 +102,95 @@ test "a best that can't be saved is told in view, and the next day plays as usua
   expect tab.texts(role(:alert)) == ["Your settings couldn't be saved."]
   expect not tab.bounding_boxes(css(".ooze"))
     .any(box => box.overlaps(tab.bounding_box(role(:alert))))
+}
+
+// These go from the smallest phones up, and have both sides of each change of layout.
+const widths = [320, 381, 480, 640, 641, 980, 981, 1280]
+const heights = [280, 360, 520, 521, 800]
+
+// The page's one warning shows whole, and over no button and none of the player's pitchers.
+fn expect_warning_on_page(tab: BrowserTab, words: Str, width: Int, height: Int) {
+  expect tab.has_text(role(:alert), words) and not tab.is_visible("Dismiss")
+  warning = tab.bounding_box(role(:alert))
+  expect is_inside(warning, BoundingBox { x: 0.0, y: 0.0, width: F64(width), height: F64(height) })
+  controls = css("button, label, .handle, .plant-yours .pitcher")
+  expect not tab.bounding_boxes(controls).any(box => box.overlaps(warning))
+}
+
+fn expect_warning_in_any_window(tab: BrowserTab, words: Str) {
+  for width in widths {
+    for height in heights {
+      tab.resize(width, height)
+      if tab.count(css(".report")) == 1 {
+        expect_warning_in_report(tab, words)
+      } else {
+        tab.hover(css(".top-bar"))
+        expect_warning_on_page(tab, words, width, height)
+
+        // Nor does it push a card's buttons out of the picture, or the coach's line over a pitcher.
+        stage = tab.bounding_box(css(".stage"))
+        for box in tab.bounding_boxes(css(".stage :is(.trouble, button)")) {
+          expect box.y + box.height <= stage.y + stage.height
+        }
+
+        pitchers = tab.bounding_boxes(css(".plant-yours .urn"))
+        for line in tab.bounding_boxes(css(".stage p")) {
+          expect not pitchers.any(box => box.overlaps(line))
+        }
+      }
+    }
+  }
+}
+
+test "a setting that can't be saved is told in view of its control on the opening page" {
+  set_time_limit(400s)
+  tab = open_tab(known_day)
+  tab.set_frame_rate(1)
+  tab.set_storage_full(true)
+  tab.click("Mute")
+  expect_warning_in_any_window(tab, "Your settings couldn't be saved.")
+  for width in widths {
+    for height in heights {
+      tab.resize(width, height)
+      for control in ["Mute", css(".mode-switch input")] {
+        tab.click(control)
+        expect_warning_on_page(tab, "Your settings couldn't be saved.", width, height)
+      }
+    }
+  }
+
+  tab.set_storage_full(false)
+  tab.click("Mute")
+  expect tab.count(role(:alert)) == 0
+}
+
+test "all that can't be saved is told, over no button or pitcher, on any screen in any window" {
+  set_time_limit(600s)
+  is_season = each(true, false)
+  tab = if is_season {
+    open_season(season_of([26, 31, 33]), has_touch_screen: true)
+  } else {
+    open_game(has_touch_screen: true)
+  }
+
+  tab.set_frame_rate(4)
+  tab.set_storage_full(true)
+  if is_season {
+    tab.click("Start day 4")
+    expect_warning_in_any_window(tab, "This season couldn't be saved.")
+  }
+
+  tab.click("Pause")
+  tab.click("Mute")
+  by_day = if is_season { "This season and your settings" } else { "Your settings" }
+  expect_warning_in_any_window(tab, "{by_day} couldn't be saved.")
+  tab.click("Carry on")
+  expect_warning_in_any_window(tab, "{by_day} couldn't be saved.")
+
+  wait_for_nightfall(tab)
+  tab.click(css(".mode-switch input"))
+  by_night = if is_season { "This season, your best" } else { "Your best" }
+  expect_warning_in_any_window(tab, "{by_night} and your settings couldn't be saved.")
+  tab.click("Look around")
+  expect_warning_in_any_window(tab, "{by_night} and your settings couldn't be saved.")
 }
