@@ -6,6 +6,7 @@ import ./panels/dock { Dock }
 import ./panels/handles { Handles }
 import ./panels/notebook { Notebook }
 import ./panels/report { MainButton, Report }
+import ./panels/save_warning { SaveWarning }
 import ./panels/top_bar { TopBar }
 import ./panels/welcome { Welcome }
 import ./saved
@@ -18,6 +19,13 @@ claim before saved.replace_season(_) {
 }
 
 view Page() {
+  // Nightfall draws its own warning, and so does the opening page's switch, which may be far below.
+  live warns_over_picture = match game.phase {
+    :playing | :paused => true
+    :demonstration => saved.latest_setting == :mute
+    :over => false
+  }
+
   <main
     class="game dark phase-{game.phase.name}"
     on.keydown={press_key(event)}
@@ -34,9 +42,12 @@ view Page() {
           <Handles pitcher_count={game.forest.pitcher_count(:yours)}/>
         }
       </Scene>
-      <Coach/>
-      if game.phase == :paused { <PauseCard/> }
-      if game.phase == :over { <Nightfall/> }
+      <div class="overlay">
+        if @warns_over_picture { <SaveWarning/> }
+        <Coach/>
+        if game.phase == :paused { <PauseCard/> }
+        if game.phase == :over { <Nightfall/> }
+      </div>
     </div>
     <Dock/>
     if game.phase == :demonstration { <Welcome/> } else { <Notebook/> }
@@ -69,6 +80,7 @@ view Nightfall() {
   if @shows_report {
     <Report forest={game.forest} on.close={@shows_report = false}/>
   } else {
+    <SaveWarning/>
     <section class="stage-card" aria-label="Nightfall">
       <MainButton autofocus/>
       <button on.click={@shows_report = true}>"See the report"</button>

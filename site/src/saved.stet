@@ -10,21 +10,32 @@ Records is Json
 data Settings { is_naturalist: Bool = false, is_muted: Bool = false }
 Settings is Json
 
-live records = storage.slot("records", Records {})
+// The storage's own notice of a failed save would cover the buttons, so SaveWarning tells of them.
+live records = storage.slot("records", Records {}, shows_notice: false)
 live season_records = storage.slot("season_records", Records {}, shows_notice: false)
-live settings = storage.slot("settings", Settings {})
+live settings = storage.slot("settings", Settings {}, shows_notice: false)
 
 live latest_season =
   storage.slot<Season?>("season", none, from_text: read_season, shows_notice: false)
 
+pub type Setting = mode | mute
+
+pub var latest_setting: Setting? = none
+
 // A naturalist plays without hints, and has only the seconds on each dial to go by.
 pub live is_naturalist = @settings.value.is_naturalist
 
-pub fn set_naturalist(is_on: Bool) { @settings.change(it => it.is_naturalist = is_on) }
+pub fn set_naturalist(is_on: Bool) {
+  @latest_setting = :mode
+  @settings.change(it => it.is_naturalist = is_on)
+}
 
 pub live is_muted = @settings.value.is_muted
 
-pub fn toggle_muted() { @settings.change(it => it.is_muted = not it.is_muted) }
+pub fn toggle_muted() {
+  @latest_setting = :mute
+  @settings.change(it => it.is_muted = not it.is_muted)
+}
 
 fn Records.of(self, has_hints: Bool) -> Int {
   if has_hints { @best } else { @best_as_naturalist }
@@ -56,7 +67,9 @@ fn read_season(text: Str) -> Season?? { some(try replay.read(text)) }
 
 pub live is_season_damaged = @latest_season.is_unreadable
 pub live has_season_failed = @latest_season.has_failed
+pub live has_best_failed = @records.has_failed
 pub live has_best_season_failed = @season_records.has_failed
+pub live have_settings_failed = @settings.has_failed
 
 // A slot keeps its last good value when its text is damaged while the page is open.
 pub live readable_season = if @is_season_damaged { none } else { @latest_season.value }

@@ -34,10 +34,12 @@ body { background: var(--night) }
 .scene { position: absolute; inset: 0; width: 100%; height: 100%; user-select: none; -webkit-user-select: none }
 .phase-paused .scene * { animation-play-state: paused }
 
+/* What floats at the top of the picture is stacked, so that a warning never lies over a card. */
+.overlay { position: absolute; inset: 16px 12px auto; display: flex; flex-direction: column; align-items: center; pointer-events: none }
+.overlay > :is(.stage-card, dialog) { pointer-events: auto }
+.overlay > .trouble { margin-bottom: 4px; text-align: center }
+
 .stage-card {
-  position: absolute;
-  top: 16px;
-  left: 50%;
   display: flex;
   align-items: center;
   gap: 10px;
@@ -45,10 +47,8 @@ body { background: var(--night) }
   border-radius: 16px;
   background: var(--night);
   white-space: nowrap;
-  translate: -50%;
 }
 
-.coach { position: absolute; inset: 16px 12px auto; display: grid; justify-items: center; gap: 4px; pointer-events: none }
 .coach p { padding: 8px 18px; border-radius: 20px; background: #0e1f19d9; font-size: 1.05rem; text-align: center }
 .coach .urgent { background: var(--nectar); color: #2a1500; font-weight: 700 }
 

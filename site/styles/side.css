@@ -39,3 +39,4 @@
 .memory i { position: absolute; inset: auto 0 0; min-height: 2px; background: var(--rim); transition: height 0.5s }
 
 .mode-switch { margin-inline-end: auto; color: var(--sage); font-weight: 400 }
+#mode-choice { display: grid; gap: 8px; scroll-margin: 8px }

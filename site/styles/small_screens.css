@@ -25,7 +25,8 @@
   .tag-body { transform: scale(1.65) }
   .tag-name { display: none }
   .sign > * { transform: scale(1.7) }
-  .coach { top: 8px }
+  .overlay { top: 8px }
+  .game .overlay > .trouble { padding-block: 2px; font-size: 0.8rem; line-height: 1.2 }
   .coach p { padding: 5px 12px; font-size: 0.85rem }
 }
 

@@ -1,13 +1,11 @@
 // A line of advice, which floats at the top of the picture.
 import ../game
 import ../rules/advice { Advice }
-import ./save_warning { SaveWarning }
 
 pub view Coach() {
   live latest = advice.of(game.forest, has_hints: game.has_hints)
 
   <div class="coach" role="status">
-    if game.phase == :playing { <SaveWarning/> }
     if game.phase == :demonstration {
       <p>"This plant is playing by itself, to show you how."</p>
     } else if game.phase == :playing and @latest is some(latest) {

@@ -4,6 +4,7 @@ import ../game
 import ../rules/growth
 import ../saved
 import ./mode_switch { ModeSwitch }
+import ./save_warning { SaveWarning }
 import ./season_choices { SeasonChoices }
 
 pub view Welcome() {
@@ -27,7 +28,10 @@ pub view Welcome() {
     </p>
     <button class="primary" autofocus on.click={game.start()}>"Open for the day"</button>
     <SeasonChoices/>
-    <ModeSwitch/>
+    <div id="mode-choice" on.change={Window.scroll_into_view("mode-choice")}>
+      <ModeSwitch/>
+      if saved.latest_setting == :mode { <SaveWarning/> }
+    </div>
     if @best > 0 {
       <p class="best">"Your best day brought {@best.with_noun("dropping", "droppings")}."</p>
     }
