@@ -121,3 +121,24 @@ test "a night says that 120 is enough, and that 119 isn't" {
   players.catch_in_a_day(edit played, in_all - played.caught(:yours))
   expect under_the_verdict(open_season(played)) == [news]
 }
+
+// Every cell of the report's tables shows whole, and nothing can be scrolled sideways.
+fn expect_whole_tables(tab: BrowserTab, width: Int) {
+  tab.resize(width, 700)
+  expect not tab.overflows_horizontally(css("html, .report, .report :has(> table), th, td"))
+  report = tab.bounding_box(css(".report"))
+  expect report.x >= 0.0 and report.x + report.width <= F64(width)
+  for cell in tab.bounding_boxes(css(".report :is(th, td)")) {
+    expect report.x <= cell.x <= report.x + report.width - cell.width
+  }
+}
+
+test "the guest book shows what each guest paid on a small touch screen" {
+  set_time_limit(120s)
+  tab = open_season(season_of([35]), has_touch_screen: true)
+  for width in [320, 641, 667, 700, 844] {
+    expect_whole_tables(tab, width)
+    expect tab.texts(css(".report th")) == ["Guest", "Visits", "Nectar", "Paid"]
+    expect tab.texts(css(".report tbody tr:first-child td")) == ["Lada", "11", "24.4", "8"]
+  }
+}
