@@ -1,5 +1,7 @@
 import test_tabs { BrowserTab, css, wait }
-import ../helpers { expect_main_button_in_view, open_game, open_season, play_by_the_dials }
+import ../helpers {
+  expect_main_button_in_view, open_game, open_season, play_by_the_dials, wait_for_nightfall,
+}
 import ../rules/places { Site }
 import ../rules/players { play_from, season_of }
 
@@ -140,5 +142,29 @@ test "the guest book shows what each guest paid on a small touch screen" {
     expect_whole_tables(tab, width)
     expect tab.texts(css(".report th")) == ["Guest", "Visits", "Nectar", "Paid"]
     expect tab.texts(css(".report tbody tr:first-child td")) == ["Lada", "11", "24.4", "8"]
+  }
+}
+
+test "every report's tables show whole at any width, however they're sorted" {
+  set_time_limit(400s)
+  (report, has_touch_screen) =
+    each(("day", true), ("night", false), ("last", true), ("last", false))
+  tab = match report {
+    "day" => open_game(has_touch_screen: has_touch_screen)
+    "night" => open_season(season_of([35]), has_touch_screen: has_touch_screen)
+    else => open_season(season_of([26, 31, 33]), has_touch_screen: has_touch_screen)
+  }
+
+  tab.set_frame_rate(4)
+  if report == "last" { tab.click("Start day 4") }
+  wait_for_nightfall(tab)
+  expect tab.count(css(".report table")) == if report == "last" { 2 } else { 1 }
+
+  // These are in even steps, and then just past each change of layout.
+  for width in 320..=900 by 20 { expect_whole_tables(tab, width) }
+  for width in [381, 641, 667, 981, 1280] { expect_whole_tables(tab, width) }
+  for column in 1..=4 {
+    tab.click(css(".details th:nth-child({column}) button"))
+    for width in [320, 381, 641] { expect_whole_tables(tab, width) }
   }
 }
