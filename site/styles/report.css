@@ -11,6 +11,8 @@ dialog.report {
   background: var(--panel);
   color: var(--cream);
 }
+/* A top bar that's too tight mustn't let the page slide sideways behind the report. */
+.game:has(.report) { overflow-x: clip }
 .report h2 { color: var(--nectar); font-size: 2rem; outline: none }
 /* The buttons stay in view while a report that's too tall for the window scrolls behind them. */
 .report > footer { position: sticky; z-index: 5; bottom: 0; align-items: center; margin-top: 0; padding-block: 12px 16px; border-top: 1px solid var(--line); background: var(--panel) }

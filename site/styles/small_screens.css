@@ -20,6 +20,12 @@
   .notebook li { height: 54px }
 }
 
+/* Below this width, a report's tables have no room for their usual gaps. */
+@media (max-width: 760px) {
+  .report :is(td, th):not(:first-child) { padding-inline-start: 4px }
+  .report :is(td, th):not(:last-child) { padding-inline-end: 4px }
+}
+
 /* The picture is small here, so the writing in it is enlarged. */
 @media (max-width: 640px), (max-height: 520px) {
   .tag-body { transform: scale(1.65) }
@@ -54,6 +60,7 @@
 
 @media (max-width: 380px) {
   .goal { display: none }
+  dialog.report { padding-inline: 10px }
 }
 
 /* This is an upright phone or a narrow window, where the gauge goes above the buttons. */

@@ -127,10 +127,10 @@ test "a night says that 120 is enough, and that 119 isn't" {
 // Every cell of the report's tables shows whole, and nothing can be scrolled sideways.
 fn expect_whole_tables(tab: BrowserTab, width: Int) {
   tab.resize(width, 700)
-  expect not tab.overflows_horizontally(css("html, .report, .report :has(> table), th, td"))
+  expect not tab.overflows_horizontally(css("html, .report, .report :has(> table), th button, td"))
   report = tab.bounding_box(css(".report"))
   expect report.x >= 0.0 and report.x + report.width <= F64(width)
-  for cell in tab.bounding_boxes(css(".report :is(th, td)")) {
+  for cell in tab.bounding_boxes(css(".report :is(th, th button, td)")) {
     expect report.x <= cell.x <= report.x + report.width - cell.width
   }
 }
