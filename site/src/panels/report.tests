@@ -1,6 +1,7 @@
-import test_tabs { BrowserTab, css, wait }
+import test_tabs { BrowserTab, css, open_tab, wait }
 import ../helpers {
-  expect_main_button_in_view, open_game, open_season, play_by_the_dials, wait_for_nightfall,
+  expect_main_button_in_view, known_day, open_game, open_season, play_by_the_dials,
+  wait_for_nightfall,
 }
 import ../rules/places { Site }
 import ../rules/players { play_from, season_of }
@@ -167,4 +168,25 @@ test "every report's tables show whole at any width, however they're sorted" {
     tab.click(css(".details th:nth-child({column}) button"))
     for width in [320, 381, 641] { expect_whole_tables(tab, width) }
   }
+}
+
+fn best_shown(tab: BrowserTab) -> List<Text> { tab.texts(css(".stats > :last-child > *")) }
+
+test "a report stops calling its day a new best once another tab has beaten it" {
+  set_time_limit(400s)
+  first = open_game()
+  first.set_frame_rate(4)
+  wait_for_nightfall(first)
+  expect best_shown(first) == ["A new best!", "4"]
+
+  second = open_tab(known_day)
+  second.set_frame_rate(4)
+  second.click("Open for the day")
+  wait_for_nightfall(second)
+  expect best_shown(second) == ["Your best", "4"] and best_shown(first) == ["A new best!", "4"]
+
+  second.click("Play another day")
+  play_by_the_dials(second, () => second.count(css("#verdict")) == 1)
+  expect best_shown(second) == ["A new best!", "33"] and best_shown(first) == ["Your best", "33"]
+  expect first.texts(css(".report dd"))[0] == "4 of 81"
 }
