@@ -1,5 +1,5 @@
 import test_tabs { BrowserTab, css, open_tab, role, wait }
-import ./helpers { continue_season, known_day, open_season, wait_for_nightfall }
+import ./helpers { continue_season, known_day, open_game, open_season, wait_for_nightfall }
 import ./rules/growth { Growth }
 import ./rules/players { season_of }
 
@@ -318,4 +318,51 @@ test "a new season that couldn't be saved never replaces one that's saved later"
   wait_for_nightfall(tab)
   tab.click("Start day 2")
   expect stored_season(tab) == elsewhere and tab.has_text(role(:alert), "couldn't be saved")
+}
+
+test "a report calls its catch a new best just while no tab has beaten it, saved or not"
+    with test_tabs {
+  set_time_limit(400s)
+  (is_season, is_full) = (each(true, false), each(true, false))
+  tab = if is_season { open_season(season_of([26, 31, 33])) } else { open_game() }
+  tab.set_frame_rate(4)
+  if is_season { tab.click("Start day 4") }
+  tab.set_storage_full(is_full)
+  wait_for_nightfall(tab)
+  tab.set_storage_full(false)
+
+  // Another tab saves a worse catch if this one's is missing, then the same, and then better ones.
+  (key, caught) = if is_season { ("season_records", 95) } else { ("records", 4) }
+  for elsewhere in (if is_full { caught - 1 } else { caught })..=caught + 2 {
+    tab.store(:local, key, "\{\"best\":{elsewhere},\"best_as_naturalist\":200}")
+    expect tab.texts(css(if is_season { ".report .best" } else { ".stats > :last-child > *" }))
+      == match (is_season, elsewhere > caught) {
+        (true, false) => ["That's a new best season!"]
+        (true, true) => ["Your best season brought {elsewhere}."]
+        (false, false) => ["A new best!", "{caught}"]
+        (false, true) => ["Your best", "{elsewhere}"]
+      }
+
+    expect (tab.count(css(".new-best")) == 1) == (elsewhere <= caught)
+    expect (tab.count(role(:alert), showing: "our best") == 1) == (elsewhere < caught)
+  }
+}
+
+test "after a best that couldn't be saved, a day is judged by every tab's, and is saved"
+    with test_tabs {
+  set_time_limit(400s)
+  tab = open_game()
+  tab.set_frame_rate(4)
+  tab.set_storage_full(true)
+  wait_for_nightfall(tab)
+  tab.set_storage_full(false)
+  (elsewhere, words) = each((7, "A new best!"), (8, "Your best"))
+  tab.store(:local, "records", "\{\"best\":{elsewhere},\"best_as_naturalist\":20}", is_heard: false)
+
+  // Holding the first pitcher all day catches 8.
+  tab.click("Play another day")
+  tab.key_down("1")
+  wait_for_nightfall(tab)
+  expect tab.texts(css(".stats > :last-child > *")) == [words, "8"] and tab.count(role(:alert)) == 0
+  expect tab.stored(:local, "records") == `{"best":8,"best_as_naturalist":20}`
 }
