@@ -194,3 +194,20 @@ test "all that can't be saved is told, over no button or pitcher, on any screen 
   tab.click("Look around")
   expect_warning_in_any_window(tab, "{by_night} and your settings couldn't be saved.")
 }
+
+test "a purse that loses a digit doesn't move the button either, on a phone of any width" {
+  set_time_limit(300s)
+  tab = open_season(season_of([35]), has_touch_screen: true)
+  tab.set_storage_full(true)
+  button = css("#offer-soft_rim")
+  for width in 320..=420 by 5 {
+    tab.resize(width, 900)
+    scroll_report(tab, button, 1.0)
+    before = tab.bounding_box(button)
+    for left in ["5", "35"] {
+      tap_in_report(tab, button)
+      expect tab.texts(css("#purse strong")) == [left] and tab.bounding_box(button) == before
+      wait(0.6s)
+    }
+  }
+}
