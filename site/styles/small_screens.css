@@ -58,6 +58,11 @@
   .growths { grid-template-columns: repeat(2, minmax(0, 1fr)) }
 }
 
+/* Otherwise the heading would wrap for some purses and not for others, and move the buttons. */
+@media (max-width: 420px) {
+  #purse span { display: block }
+}
+
 @media (max-width: 380px) {
   .goal { display: none }
   dialog.report { padding-inline: 10px }

@@ -8,7 +8,9 @@ import ../rules/season { Season }
 pub view Night(current: Season) {
   <section class="night" aria-labelledby="purse">
     <p class="rival-news">{rival_news(current)}</p>
-    <h3 id="purse">"Grow overnight. Your purse holds " <strong>{current.purse()}</strong> "."</h3>
+    <h3 id="purse">
+      "Grow overnight. " <span>"Your purse holds " <strong>{current.purse()}</strong> "."</span>
+    </h3>
     <ul class="growths">
       for offer in Growth.all { <Offer current={current} offer={offer}/> }
     </ul>

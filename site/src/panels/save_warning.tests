@@ -200,7 +200,7 @@ test "a purse that loses a digit doesn't move the button either, on a phone of a
   tab = open_season(season_of([35]), has_touch_screen: true)
   tab.set_storage_full(true)
   button = css("#offer-soft_rim")
-  for width in 320..=420 by 5 {
+  for width in 320..=440 by 5 {
     tab.resize(width, 900)
     scroll_report(tab, button, 1.0)
     before = tab.bounding_box(button)
