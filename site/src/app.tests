@@ -1,5 +1,5 @@
-import test_tabs { BoundingBox, BrowserTab, css, open_tab, wait }
-import ./helpers { open_game, open_season }
+import test_tabs { css, open_tab, wait }
+import ./helpers { are_all_inside, open_game, open_season, window_of }
 import ./rules/season { Season }
 
 with test_tabs
@@ -56,16 +56,7 @@ test "the picture and every pitcher's button fit on the screen together" {
   expect not tab.overflows_horizontally(css("html"))
   tab.click("Open for the day")
   expect not tab.overflows_horizontally(css("html"))
-  for box in tab.bounding_boxes(css(".stage, .ooze, .top-bar button")) {
-    expect box.y >= 0.0 and box.y + box.height <= F64(height) and box.x + box.width <= F64(width)
-  }
-}
-
-fn are_all_inside(tab: BrowserTab, selector: Str, outer: BoundingBox) -> Bool {
-  tab.bounding_boxes(css(selector)).all(box => {
-    outer.x <= box.x <= outer.x + outer.width - box.width
-      and outer.y <= box.y <= outer.y + outer.height - box.height
-  })
+  expect are_all_inside(tab, ".stage, .ooze, .top-bar button", window_of(width, height))
 }
 
 test "all that's needed to play is in view, in a window of any shape" {
@@ -81,8 +72,7 @@ test "all that's needed to play is in view, in a window of any shape" {
   for width in [320, 360, 380, 381, 480, 568, 640, 641, 760, 980, 981, 1200, 1201] {
     for height in [280, 360, 479, 520, 521, 600, 700, 900] {
       tab.resize(width, height)
-      screen = BoundingBox { x: 0.0, y: 0.0, width: F64(width), height: F64(height) }
-      expect are_all_inside(tab, ".top-bar, .stage, .gauge, .ooze", screen)
+      expect are_all_inside(tab, ".top-bar, .stage, .gauge, .ooze", window_of(width, height))
       expect are_all_inside(tab, ".top-bar p, .top-bar button", tab.bounding_box(css(".top-bar")))
       expect are_all_inside(tab, "#pitcher-0 > :not(.patience)", tab.bounding_box("Ooze pitcher 1"))
       expect are_all_inside(tab, "#pitcher-3 > *", tab.bounding_box("Ooze pitcher 4"))

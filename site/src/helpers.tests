@@ -1,5 +1,5 @@
 import json
-import test_tabs { BrowserTab, css, open_blank_tab, wait }
+import test_tabs { BoundingBox, BrowserTab, css, open_blank_tab, wait }
 import ./rules/cast { Name }
 import ./rules/places { Site }
 import ./rules/season { Season }
@@ -68,13 +68,43 @@ pub fn play_by_the_dials(tab: BrowserTab, is_done: fn() -> Bool) {
   for key in held { tab.key_up(key) }
 }
 
+pub fn window_of(width: Int, height: Int) -> BoundingBox {
+  BoundingBox { x: 0.0, y: 0.0, width: F64(width), height: F64(height) }
+}
+
+pub fn is_between_sides(inner: BoundingBox, outer: BoundingBox) -> Bool {
+  outer.x <= inner.x <= outer.x + outer.width - inner.width
+}
+
+pub fn is_inside(inner: BoundingBox, outer: BoundingBox) -> Bool {
+  is_between_sides(inner, outer) and outer.y <= inner.y <= outer.y + outer.height - inner.height
+}
+
+pub fn are_all_inside(tab: BrowserTab, selector: Str, outer: BoundingBox) -> Bool {
+  tab.bounding_boxes(css(selector)).all(box => is_inside(box, outer))
+}
+
+// Scrolls the report until the target is this far from its top (0.0) to its footer (1.0).
+pub fn scroll_report(tab: BrowserTab, target: Str, part: F64) {
+  (box, top) = (tab.bounding_box(target), tab.bounding_box(css(".report")).y)
+  room = tab.bounding_box(css(".report > footer")).y - top - box.height
+  tab.scroll_by(css(".report"), 0.0, box.y - top - room * part)
+  wait(1s)
+}
+
+// This aims at the report, since a step would scroll the target itself further into view.
+pub fn tap_in_report(tab: BrowserTab, target: Str) {
+  (box, report) = (tab.bounding_box(target), tab.bounding_box(css(".report")))
+  tab.finger_down(css(".report"), box.x - report.x + 20.0, box.y - report.y + box.height / 2.0)
+  tab.finger_up()
+}
+
 // Tries the open report on phones, upright and on their sides, and on a laptop.
 pub fn expect_main_button_in_view(tab: BrowserTab) {
   for (width, height) in [(320, 280), (320, 568), (390, 700), (640, 360), (844, 390), (1280, 640)] {
     tab.resize(width, height)
     (report, button) = (tab.bounding_box(css(".report")), tab.bounding_box(css(".report .primary")))
-    expect report.y >= 0.0 and report.y + report.height <= F64(height)
-    expect report.y <= button.y <= report.y + report.height - button.height
+    expect is_inside(report, window_of(width, height)) and is_inside(button, report)
     expect not tab.overflows_horizontally(css(".report"))
   }
 }

@@ -1,5 +1,7 @@
 import test_tabs { BrowserTab, becomes_true, css, wait }
-import ../helpers { continue_season, expect_main_button_in_view, open_season }
+import ../helpers {
+  continue_season, expect_main_button_in_view, open_season, scroll_report, tap_in_report,
+}
 import ../rules/players { season_of }
 
 with test_tabs
@@ -159,15 +161,11 @@ test "a double tap just buys, or just gives back, and scrolls nothing" {
 
   // The button is just above the report's footer, where a thumb that scrolls down first finds it.
   button = css("#offer-soft_rim")
-  gap = tab.bounding_box(button).y + 50.0 - tab.bounding_box(css(".report > footer")).y
-  tab.scroll_by(css("#verdict"), 0.0, gap)
-  wait(1s)
-  (before, report) = (tab.bounding_box(button), tab.bounding_box(css(".report")))
+  scroll_report(tab, button, 1.0)
+  before = tab.bounding_box(button)
   for left in ["5", "35"] {
     for _ in 0..2 {
-      // This aims at the report, since a step would scroll the button itself further into view.
-      tab.finger_down(css(".report"), before.x - report.x + 20.0, before.y - report.y + 10.0)
-      tab.finger_up()
+      tap_in_report(tab, button)
       wait(0.2s)
       expect purse(tab) == left and tab.bounding_box(button) == before
     }

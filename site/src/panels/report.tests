@@ -1,7 +1,7 @@
 import test_tabs { BrowserTab, css, open_tab, wait }
 import ../helpers {
-  expect_main_button_in_view, known_day, open_game, open_season, play_by_the_dials,
-  wait_for_nightfall,
+  expect_main_button_in_view, is_between_sides, known_day, open_game, open_season,
+  play_by_the_dials, wait_for_nightfall, window_of,
 }
 import ../rules/places { Site }
 import ../rules/players { play_from, season_of }
@@ -130,9 +130,9 @@ fn expect_whole_tables(tab: BrowserTab, width: Int) {
   tab.resize(width, 700)
   expect not tab.overflows_horizontally(css("html, .report, .report :has(> table), th button, td"))
   report = tab.bounding_box(css(".report"))
-  expect report.x >= 0.0 and report.x + report.width <= F64(width)
+  expect is_between_sides(report, window_of(width, 700))
   for cell in tab.bounding_boxes(css(".report :is(th, th button, td)")) {
-    expect report.x <= cell.x <= report.x + report.width - cell.width
+    expect is_between_sides(cell, report)
   }
 }
 

@@ -1,13 +1,11 @@
 import test_tabs { BoundingBox, BrowserTab, css, open_tab, role, wait }
-import ../helpers { known_day, open_game, open_season, wait_for_nightfall }
+import ../helpers {
+  is_inside, known_day, open_game, open_season, scroll_report, tap_in_report, wait_for_nightfall,
+  window_of,
+}
 import ../rules/players { season_of }
 
 with test_tabs
-
-fn is_inside(inner: BoundingBox, outer: BoundingBox) -> Bool {
-  outer.x <= inner.x <= outer.x + outer.width - inner.width
-    and outer.y <= inner.y <= outer.y + outer.height - inner.height
-}
 
 // The report's one warning shows whole, and over nothing that shows and can be pressed.
 fn expect_warning_in_report(tab: BrowserTab, words: Str) {
@@ -20,21 +18,6 @@ fn expect_warning_in_report(tab: BrowserTab, words: Str) {
   // The footer hides the rest of the report, which scrolls behind it.
   beside = if is_above_footer { ".report :is(button, label)" } else { ".report > footer button" }
   expect not tab.bounding_boxes(css(beside)).any(box => box.overlaps(warning))
-}
-
-// Scrolls the report until the target is this far from its top (0.0) to its footer (1.0).
-fn scroll_report(tab: BrowserTab, target: Str, part: F64) {
-  (box, top) = (tab.bounding_box(target), tab.bounding_box(css(".report")).y)
-  room = tab.bounding_box(css(".report > footer")).y - top - box.height
-  tab.scroll_by(css(".report"), 0.0, box.y - top - room * part)
-  wait(1s)
-}
-
-// This aims at the report, since a step would scroll the target itself further into view.
-fn tap_in_report(tab: BrowserTab, target: Str) {
-  (box, report) = (tab.bounding_box(target), tab.bounding_box(css(".report")))
-  tab.finger_down(css(".report"), box.x - report.x + 20.0, box.y - report.y + box.height / 2.0)
-  tab.finger_up()
 }
 
 test "a purchase that can't be saved is told in view, and a double tap is still one press" {
@@ -112,7 +95,7 @@ const heights = [280, 360, 520, 521, 800]
 fn expect_warning_on_page(tab: BrowserTab, words: Str, width: Int, height: Int) {
   expect tab.has_text(role(:alert), words) and not tab.is_visible("Dismiss")
   warning = tab.bounding_box(role(:alert))
-  expect is_inside(warning, BoundingBox { x: 0.0, y: 0.0, width: F64(width), height: F64(height) })
+  expect is_inside(warning, window_of(width, height))
   controls = css("button, label, .handle, .plant-yours .pitcher")
   expect not tab.bounding_boxes(controls).any(box => box.overlaps(warning))
 }
