@@ -1,5 +1,5 @@
 import test_tabs { css, open_tab, wait }
-import ./helpers { are_all_inside, open_game, open_season, window_of }
+import ./helpers { are_all_inside, open_game, open_season, use_fewest_frames, window_of }
 import ./rules/season { Season }
 
 with test_tabs
@@ -51,7 +51,7 @@ test "the picture and every pitcher's button fit on the screen together" {
   set_time_limit(120s)
   (width, height) = each((360, 640), (844, 390), (1280, 720), (640, 360), (640, 700), (844, 290))
   tab = open_tab("/")
-  tab.set_frame_rate(4)
+  use_fewest_frames(tab)
   tab.resize(width, height)
   expect not tab.overflows_horizontally(css("html"))
   tab.click("Open for the day")
@@ -64,7 +64,7 @@ test "all that's needed to play is in view, in a window of any shape" {
   tab = if each("day", "season") == "day" { open_game() } else { open_season(Season(5, true)) }
 
   // A button is at its fullest when it has a guest.
-  tab.set_frame_rate(4)
+  use_fewest_frames(tab)
   wait(4.5s)
   expect tab.count(css(".ooze .dial")) == 1
 

@@ -1,6 +1,6 @@
 import random
 import test_tabs { BrowserTab, css, open_blank_tab, wait }
-import ./helpers { is_oozing, open_game, open_season, play_by_the_dials }
+import ./helpers { is_oozing, open_game, open_season, play_by_the_dials, use_fewest_frames }
 import ./rules/places { Pitcher }
 import ./rules/players { season_of }
 
@@ -265,7 +265,7 @@ test "a finger holds a pitcher even if it lands while another is scrolling the p
 test "a finger lets go of a button whose guest has changed under it" {
   set_time_limit(120s)
   tab = open_game(has_touch_screen: true)
-  tab.set_frame_rate(4)
+  use_fewest_frames(tab)
   (words, button) = (tab.bounding_box(css("#pitcher-0 strong")), tab.bounding_box(first_button))
   tab.finger_down(first_button, words.x - button.x + 5.0, words.y - button.y + 5.0)
   wait(4s)

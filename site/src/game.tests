@@ -1,5 +1,5 @@
 import test_tabs { BrowserTab, becomes_true, css, open_tab, role, wait }
-import ./helpers { is_oozing, open_game, open_season }
+import ./helpers { is_oozing, open_game, open_season, use_fewest_frames }
 import ./rules/players { season_of }
 
 with test_tabs
@@ -22,7 +22,7 @@ test "the plant plays by itself until the player starts, and then the day is new
 test "the demonstration starts over at nightfall, and sets no record" {
   set_time_limit(240s)
   tab = open_tab("/")
-  tab.set_frame_rate(4)
+  use_fewest_frames(tab)
   morning = tab.count(css(".wasted"))
   wait(100s)
   expect tab.count(css(".wasted")) > morning + 10
@@ -99,14 +99,14 @@ test "starting again throws away the day so far" {
 test "clicking and typing at random breaks nothing" {
   set_time_limit(240s)
   tab = open_game()
-  tab.set_frame_rate(4)
+  use_fewest_frames(tab)
   tab.run_random_steps(40)
 }
 
 test "the clock and the buttons say when night has fallen" {
   set_time_limit(180s)
   tab = open_game()
-  tab.set_frame_rate(4)
+  use_fewest_frames(tab)
   wait(166s)
   expect clock(tab) == "Last orders" and tab.has_text(css(".dock"), "Hold to ooze")
   wait(40s)

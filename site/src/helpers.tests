@@ -30,9 +30,13 @@ pub fn open_season(saved: Season, has_touch_screen: Bool = false) -> BrowserTab 
 
 pub fn continue_season(tab: BrowserTab) {
   tab.reload()
-  tab.set_frame_rate(4)
+  use_fewest_frames(tab)
   tab.click("Continue the season")
 }
+
+// A wait has to run every frame, so fewer of them make a test quicker. The clock counts no more
+// than a quarter of a second for each, so four a second are the fewest at which it keeps time.
+pub fn use_fewest_frames(tab: BrowserTab) { tab.set_frame_rate(4) }
 
 pub fn wait_for_nightfall(tab: BrowserTab) {
   for _ in 0..60 {
@@ -49,11 +53,22 @@ pub fn memories_shown(tab: BrowserTab) -> List<Text> {
   })
 }
 
+pub fn purse(tab: BrowserTab) -> Text { tab.texts(css("#purse strong")).join(" ") }
+
+// Returns its label and its number. That's the best after a single day, or else the season's catch.
+pub fn last_figure(tab: BrowserTab) -> List<Text> { tab.texts(css(".stats > :last-child > *")) }
+
+// Stet's storage has its own notice of a failed save, which would cover the game's buttons. It's
+// known by its Dismiss button, which the page's own warning doesn't have.
+pub fn shows_storage_notice(tab: BrowserTab) -> Bool {
+  tab.is_visible("Dismiss") or tab.screen().contains("Dismiss")
+}
+
 pub fn is_oozing(tab: BrowserTab) -> Bool { tab.count(css(".ooze[aria-pressed=true]")) > 0 }
 
 // Looks four times a second, and holds the number key of each pitcher whose button is gold.
 pub fn play_by_the_dials(tab: BrowserTab, is_done: fn() -> Bool) {
-  tab.set_frame_rate(4)
+  use_fewest_frames(tab)
   var held = List<Text>()
   for _ in 0..4 * 240 {
     if is_done() { break }

@@ -1,7 +1,10 @@
 import test_tabs { BrowserTab, css, open_tab, role, wait }
-import ./helpers { continue_season, known_day, open_game, open_season, wait_for_nightfall }
+import ./helpers {
+  continue_season, known_day, last_figure, open_game, open_season, purse, use_fewest_frames,
+  wait_for_nightfall,
+}
 import ./rules/growth { Growth }
-import ./rules/players { season_of }
+import ./rules/players { idle_night, season_of }
 
 test "the first screen shows the best day, unless there is none that can be read" with test_tabs {
   tab = open_tab("/")
@@ -29,7 +32,7 @@ test "a naturalist gets the seconds and no hints, and has a record apart" with t
   // Switching back partway through, even from another tab, doesn't change this day.
   tab.store(:local, "settings", `{"is_naturalist":false,"is_muted":true}`)
   tab.key_down("1")
-  tab.set_frame_rate(4)
+  use_fewest_frames(tab)
   wait(220s)
   expect tab.is_visible("A new best!")
   caught = tab.texts(css(".progress strong"))[0]
@@ -46,9 +49,7 @@ test "muting lasts through a reload" with test_tabs {
 
 test "a damaged or impossible season isn't continued, and the bests are kept" with test_tabs {
   set_time_limit(120s)
-  var idle = Season(5, true)
-  idle.end_day(players.play_day(5, :idle))
-  good = json.encode(idle)
+  good = json.encode(idle_night())
   unpaid = good.replace(`"purchases":[]`, `"purchases":[{"growth":"soft_rim","night":1}]`)
   forged = good.replace(`"caught":[4,`, `"caught":[40,`)
 
@@ -77,7 +78,7 @@ test "if a season's start can't be saved, the page says so and plays on" with te
   tab = open_tab(known_day)
   tab.click("Mute")
   tab.store(:local, "season", json.encode(Season(6, true)))
-  tab.set_frame_rate(4)
+  use_fewest_frames(tab)
   tab.set_storage_full(true)
   tab.click("Start a new season")
   tab.click("Replace it")
@@ -98,7 +99,7 @@ test "a purchase that can't be saved still counts, and is saved when there's roo
   tab.click("Rich sap: buy for 15")
   tab.click("Deep well: buy for 20")
   expect tab.has_text(css("dialog [role=alert]"), "couldn't be saved")
-  expect tab.texts(css("#purse strong")) == ["0"]
+  expect purse(tab) == "0"
 
   tab.set_storage_full(false)
   tab.click("Start day 2")
@@ -114,7 +115,7 @@ test "giving back that can't be saved still counts, and is saved when there's ro
   tab.set_storage_full(true)
   tab.click("Deep well: give back for 20")
   expect tab.has_text(css("dialog [role=alert]"), "couldn't be saved")
-  expect tab.texts(css("#purse strong")) == ["35"]
+  expect purse(tab) == "35"
 
   tab.set_storage_full(false)
   tab.click("Start day 2")
@@ -139,8 +140,7 @@ test "a second tab gives way when the first buys, and continues with what was bo
   first.click("Soft rim: buy for 30")
   expect was_overtaken(second) and not was_overtaken(first)
   second.click("Continue the season")
-  expect second.texts(css("#purse strong")) == ["5"]
-    and second.is_visible("Soft rim: give back for 30")
+  expect purse(second) == "5" and second.is_visible("Soft rim: give back for 30")
   second.click("Start day 2")
   expect was_overtaken(first) and second.is_visible("Day 2 of 4")
 }
@@ -166,7 +166,7 @@ test "a second tab gives way when the first gives back" with test_tabs {
   first.click("Soft rim: give back for 30")
   expect was_overtaken(second) and not was_overtaken(first)
   second.click("Continue the season")
-  expect second.texts(css("#purse strong")) == ["35"]
+  expect purse(second) == "35"
 }
 
 test "a growth that's given back in two tabs is refunded once" with test_tabs {
@@ -180,7 +180,7 @@ test "a growth that's given back in two tabs is refunded once" with test_tabs {
   tab.click(each("Soft rim: give back for 30", "Start day 2"))
   expect was_overtaken(tab) and stored_season(tab) == elsewhere
   tab.click("Continue the season")
-  expect tab.texts(css("#purse strong")) == ["15"] and tab.is_disabled("Soft rim: buy for 30")
+  expect purse(tab) == "15" and tab.is_disabled("Soft rim: buy for 30")
 }
 
 test "a tab that's left on the night can't give back once another has begun the day"
@@ -211,7 +211,7 @@ test "two tabs that play the same day at once count it once" with test_tabs {
   set_time_limit(300s)
   first = open_season(Season(5, true))
   second = open_tab("/")
-  second.set_frame_rate(4)
+  use_fewest_frames(second)
   second.click("Continue the season")
   expect first.count(css(".phase-playing")) == 1 and second.count(css(".phase-playing")) == 1
   wait_for_nightfall(first)
@@ -240,7 +240,7 @@ test "a tab whose save has failed asks before a new season replaces another tab'
   first.click("Rich sap: buy for 15")
   first.set_storage_full(false)
   second = open_tab("/")
-  second.set_frame_rate(4)
+  use_fewest_frames(second)
   second.click("Continue the season")
   second.click("Soft rim: buy for 30")
   first.click("Start day 4")
@@ -252,7 +252,7 @@ test "a tab whose save has failed asks before a new season replaces another tab'
   kept = stored_season(first)
   expect kept.is_night and kept.day_number() == 3 and kept.caught(:yours) == 90
   expect Growth.all.filter(growth => kept.owns(growth)) == [:soft_rim] and kept.purse() == 60
-  expect second.is_visible("Start day 4") and second.texts(css("#purse strong")) == ["60"]
+  expect second.is_visible("Start day 4") and purse(second) == "60"
 
   first.click("New season")
   first.click("Replace it")
@@ -309,7 +309,7 @@ test "a new season that couldn't be saved never replaces one that's saved later"
   set_time_limit(240s)
   tab = open_tab(known_day)
   tab.click("Mute")
-  tab.set_frame_rate(4)
+  use_fewest_frames(tab)
   tab.set_storage_full(true)
   tab.click("Start a season")
   tab.set_storage_full(false)
@@ -325,7 +325,7 @@ test "a report calls its catch a new best just while no tab has beaten it, saved
   set_time_limit(400s)
   (is_season, is_full) = (each(true, false), each(true, false))
   tab = if is_season { open_season(season_of([26, 31, 33])) } else { open_game() }
-  tab.set_frame_rate(4)
+  use_fewest_frames(tab)
   if is_season { tab.click("Start day 4") }
   tab.set_storage_full(is_full)
   wait_for_nightfall(tab)
@@ -335,13 +335,13 @@ test "a report calls its catch a new best just while no tab has beaten it, saved
   (key, caught) = if is_season { ("season_records", 95) } else { ("records", 4) }
   for elsewhere in (if is_full { caught - 1 } else { caught })..=caught + 2 {
     tab.store(:local, key, "\{\"best\":{elsewhere},\"best_as_naturalist\":200}")
-    expect tab.texts(css(if is_season { ".report .best" } else { ".stats > :last-child > *" }))
-      == match (is_season, elsewhere > caught) {
-        (true, false) => ["That's a new best season!"]
-        (true, true) => ["Your best season brought {elsewhere}."]
-        (false, false) => ["A new best!", "{caught}"]
-        (false, true) => ["Your best", "{elsewhere}"]
-      }
+    shown = if is_season { tab.texts(css(".report .best")) } else { last_figure(tab) }
+    expect shown == match (is_season, elsewhere > caught) {
+      (true, false) => ["That's a new best season!"]
+      (true, true) => ["Your best season brought {elsewhere}."]
+      (false, false) => ["A new best!", "{caught}"]
+      (false, true) => ["Your best", "{elsewhere}"]
+    }
 
     expect (tab.count(css(".new-best")) == 1) == (elsewhere <= caught)
     expect (tab.count(role(:alert), showing: "our best") == 1) == (elsewhere < caught)
@@ -352,7 +352,7 @@ test "after a best that couldn't be saved, a day is judged by every tab's, and i
     with test_tabs {
   set_time_limit(400s)
   tab = open_game()
-  tab.set_frame_rate(4)
+  use_fewest_frames(tab)
   tab.set_storage_full(true)
   wait_for_nightfall(tab)
   tab.set_storage_full(false)
@@ -363,6 +363,6 @@ test "after a best that couldn't be saved, a day is judged by every tab's, and i
   tab.click("Play another day")
   tab.key_down("1")
   wait_for_nightfall(tab)
-  expect tab.texts(css(".stats > :last-child > *")) == [words, "8"] and tab.count(role(:alert)) == 0
+  expect last_figure(tab) == [words, "8"] and tab.count(role(:alert)) == 0
   expect tab.stored(:local, "records") == `{"best":8,"best_as_naturalist":20}`
 }

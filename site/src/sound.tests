@@ -1,10 +1,10 @@
 import test_tabs { css, wait }
-import ./helpers { open_game }
+import ./helpers { open_game, use_fewest_frames }
 
 test "sound can be switched on partway, and a catch plays without an error" with test_tabs {
   set_time_limit(120s)
   tab = open_game()
-  tab.set_frame_rate(4)
+  use_fewest_frames(tab)
   tab.click("Mute")
   tab.key_down("space")
   wait(10s)

@@ -1,19 +1,14 @@
 import test_tabs { css }
-import ../helpers { expect_main_button_in_view, open_season, wait_for_nightfall }
-import ../rules/players { play_from }
+import ../helpers {
+  expect_main_button_in_view, open_season, shows_storage_notice, wait_for_nightfall,
+}
+import ../rules/players { play_well }
 
 with test_tabs
 
-// Returns a season at its third night, after three days of good play.
 fn third_night(seed: Int, has_hints: Bool) -> Season {
   var played = Season(seed, has_hints)
-  for _ in 0..3 {
-    played.begin_day()
-    played.end_day(play_from(played.dawn(), :frugal))
-    played.buy(:rich_sap)
-    played.buy(:soft_rim)
-  }
-
+  play_well(edit played, 3, [:rich_sap, :soft_rim])
   played
 }
 
@@ -72,5 +67,5 @@ test "a season that can't be saved is played to its end, with one warning" {
   tab.click("Start day 4")
   wait_for_nightfall(tab)
   expect tab.is_visible("You set seed!") and tab.count(css(".trouble")) == 1
-  expect not tab.screen().contains("Dismiss")
+  expect not shows_storage_notice(tab)
 }

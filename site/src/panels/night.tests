@@ -1,24 +1,16 @@
 import test_tabs { BrowserTab, becomes_true, css, wait }
 import ../helpers {
-  continue_season, expect_main_button_in_view, open_season, scroll_report, tap_in_report,
+  continue_season, expect_main_button_in_view, open_season, purse, scroll_report, tap_in_report,
 }
-import ../rules/players { season_of }
+import ../rules/players { idle_night, season_of }
 
 with test_tabs
-
-fn purse(tab: BrowserTab) -> Text { tab.texts(css("#purse strong")).join("") }
 
 fn for_sale(tab: BrowserTab) -> List<Text> {
   tab.texts(css(".growths li:has(button[aria-label*=buy]:not(:disabled)) strong"))
 }
 
 fn owned(tab: BrowserTab) -> List<Text> { tab.texts(css(".growths li:has(.owned-mark) strong")) }
-
-fn idle_night() -> Season {
-  var idle = Season(5, true)
-  idle.end_day(players.play_day(5, :idle))
-  idle
-}
 
 test "a night says which rival grew, and offers each growth with its price and effect" {
   set_time_limit(120s)

@@ -1,18 +1,18 @@
 import test_tabs { BrowserTab, css, open_tab, wait }
 import ../helpers {
-  expect_main_button_in_view, is_between_sides, known_day, open_game, open_season,
-  play_by_the_dials, wait_for_nightfall, window_of,
+  expect_main_button_in_view, is_between_sides, known_day, last_figure, open_game, open_season,
+  play_by_the_dials, use_fewest_frames, wait_for_nightfall, window_of,
 }
 import ../rules/places { Site }
-import ../rules/players { play_from, season_of }
+import ../rules/players { catch_in_a_day, play_well, season_of }
 
 with test_tabs
 
-// Plays a whole day with the 1 key held down, and returns the same day worked out without a page.
-fn play_day(tab: BrowserTab) -> Forest {
+// Returns the same day, worked out without a page.
+fn hold_first_pitcher_all_day(tab: BrowserTab) -> Forest {
   var model = Forest(5)
   while not model.is_over() { model.step([0]) }
-  tab.set_frame_rate(4)
+  use_fewest_frames(tab)
   tab.key_down("1")
   wait(Duration.from_ms(model.now * 50 + 1000))
   tab.key_up("1")
@@ -30,7 +30,7 @@ fn under_the_verdict(tab: BrowserTab) -> List<Text> { tab.texts(css("#verdict ~ 
 test "the report shows the day that was played" {
   set_time_limit(180s)
   tab = open_game()
-  model = play_day(tab)
+  model = hold_first_pitcher_all_day(tab)
   expect Site.all.map(site => model.earned(site)) == [8, 3, 2, 8, 3]
   expect model.shrews.sum(shrew => shrew.gut.meals.size) == 75
   expect model.supply(:yours).licked == 20_560
@@ -69,8 +69,8 @@ test "a better day in another tab stays the best" {
   set_time_limit(180s)
   tab = open_game()
   tab.store(:local, "records", `{"best":9}`, is_heard: false)
-  _ = play_day(tab)
-  expect tab.texts(css(".stats > :last-child > *")) == ["Your best", "9"]
+  _ = hold_first_pitcher_all_day(tab)
+  expect last_figure(tab) == ["Your best", "9"]
 }
 
 test "a player who does as the page says grows every pitcher, and flowers" {
@@ -87,7 +87,7 @@ test "a player who does as the page says grows every pitcher, and flowers" {
 test "the report's main button is in view without scrolling" {
   set_time_limit(240s)
   tab = open_game()
-  tab.set_frame_rate(4)
+  use_fewest_frames(tab)
   wait(200s)
   expect_main_button_in_view(tab)
 }
@@ -114,14 +114,8 @@ test "a night says that 120 is enough, and that 119 isn't" {
     (122, "You have enough droppings to set seed."),
   )
   var played = Season(19, true)
-  for _ in 0..2 {
-    played.begin_day()
-    played.end_day(play_from(played.dawn(), :frugal))
-    played.buy(:soft_rim)
-    played.buy(:rich_sap)
-  }
-
-  players.catch_in_a_day(edit played, in_all - played.caught(:yours))
+  play_well(edit played, 2, [:soft_rim, :rich_sap])
+  catch_in_a_day(edit played, in_all - played.caught(:yours))
   expect under_the_verdict(open_season(played)) == [news]
 }
 
@@ -156,7 +150,7 @@ test "every report's tables show whole at any width, however they're sorted" {
     else => open_season(season_of([26, 31, 33]), has_touch_screen: has_touch_screen)
   }
 
-  tab.set_frame_rate(4)
+  use_fewest_frames(tab)
   if report == "last" { tab.click("Start day 4") }
   wait_for_nightfall(tab)
   expect tab.count(css(".report table")) == if report == "last" { 2 } else { 1 }
@@ -170,23 +164,21 @@ test "every report's tables show whole at any width, however they're sorted" {
   }
 }
 
-fn best_shown(tab: BrowserTab) -> List<Text> { tab.texts(css(".stats > :last-child > *")) }
-
 test "a report stops calling its day a new best once another tab has beaten it" {
   set_time_limit(400s)
   first = open_game()
-  first.set_frame_rate(4)
+  use_fewest_frames(first)
   wait_for_nightfall(first)
-  expect best_shown(first) == ["A new best!", "4"]
+  expect last_figure(first) == ["A new best!", "4"]
 
   second = open_tab(known_day)
-  second.set_frame_rate(4)
+  use_fewest_frames(second)
   second.click("Open for the day")
   wait_for_nightfall(second)
-  expect best_shown(second) == ["Your best", "4"] and best_shown(first) == ["A new best!", "4"]
+  expect last_figure(second) == ["Your best", "4"] and last_figure(first) == ["A new best!", "4"]
 
   second.click("Play another day")
   play_by_the_dials(second, () => second.count(css("#verdict")) == 1)
-  expect best_shown(second) == ["A new best!", "33"] and best_shown(first) == ["Your best", "33"]
+  expect last_figure(second) == ["A new best!", "33"] and last_figure(first) == ["Your best", "33"]
   expect first.texts(css(".report dd"))[0] == "4 of 81"
 }

@@ -1,7 +1,7 @@
 import test_tabs { BoundingBox, BrowserTab, css, open_tab, role, wait }
 import ../helpers {
-  is_inside, known_day, open_game, open_season, scroll_report, tap_in_report, wait_for_nightfall,
-  window_of,
+  is_inside, known_day, open_game, open_season, purse, scroll_report, shows_storage_notice,
+  tap_in_report, use_fewest_frames, wait_for_nightfall, window_of,
 }
 import ../rules/players { season_of }
 
@@ -31,7 +31,7 @@ test "a purchase that can't be saved is told in view, and a double tap is still 
   for _ in 0..2 {
     tap_in_report(tab, button)
     wait(0.2s)
-    expect tab.texts(css("#purse strong, #offer-soft_rim")) == ["5", "Give back for 30"]
+    expect purse(tab) == "5" and tab.texts(button) == ["Give back for 30"]
     expect_warning_in_report(tab, "This season couldn't be saved.")
     expect tab.bounding_box(button) == before
   }
@@ -72,11 +72,11 @@ test "a best that can't be saved is told in view, and the next day plays as usua
   (width, height) = each((390, 700), (1280, 800))
   tab = open_game(has_touch_screen: true)
   tab.resize(width, height)
-  tab.set_frame_rate(4)
+  use_fewest_frames(tab)
   tab.set_storage_full(true)
   wait_for_nightfall(tab)
   expect tab.texts(css(".report dd"))[0] == "4 of 81"
-  expect not tab.is_visible("Dismiss")
+  expect not shows_storage_notice(tab)
   expect_warning_in_report(tab, "Your best couldn't be saved.")
 
   tab.tap("Play another day")
@@ -93,7 +93,7 @@ const heights = [280, 360, 520, 521, 800]
 
 // The page's one warning shows whole, and over no button and none of the player's pitchers.
 fn expect_warning_on_page(tab: BrowserTab, words: Str, width: Int, height: Int) {
-  expect tab.has_text(role(:alert), words) and not tab.is_visible("Dismiss")
+  expect tab.has_text(role(:alert), words) and not shows_storage_notice(tab)
   warning = tab.bounding_box(role(:alert))
   expect is_inside(warning, window_of(width, height))
   controls = css("button, label, .handle, .plant-yours .pitcher")
@@ -156,7 +156,7 @@ test "all that can't be saved is told, over no button or pitcher, on any screen 
     open_game(has_touch_screen: true)
   }
 
-  tab.set_frame_rate(4)
+  use_fewest_frames(tab)
   tab.set_storage_full(true)
   if is_season {
     tab.click("Start day 4")
@@ -189,7 +189,7 @@ test "a purse that loses a digit doesn't move the button either, on a phone of a
     before = tab.bounding_box(button)
     for left in ["5", "35"] {
       tap_in_report(tab, button)
-      expect tab.texts(css("#purse strong")) == [left] and tab.bounding_box(button) == before
+      expect purse(tab) == left and tab.bounding_box(button) == before
       wait(0.6s)
     }
   }

@@ -1,6 +1,9 @@
 import json
 import test_tabs { BrowserTab, becomes_true, css, open_tab, wait }
-import ../helpers { continue_season, known_day, memories_shown, open_season, wait_for_nightfall }
+import ../helpers {
+  continue_season, known_day, last_figure, memories_shown, open_season, use_fewest_frames,
+  wait_for_nightfall,
+}
 import ../rules/players { season_of }
 
 with test_tabs
@@ -13,14 +16,14 @@ fn open_pitchers(tab: BrowserTab) -> Int { tab.count(css(".plant-yours .pitcher"
 test "a season's first day is the single day, and its second carries on from it" {
   set_time_limit(300s)
   tab = open_tab(known_day)
-  tab.set_frame_rate(4)
+  use_fewest_frames(tab)
   tab.click("Mute")
   expect not tab.is_visible("Continue the season")
   tab.click("Start a season")
   expect score(tab) == ["0", "Season: 0 of 120", "Day 1 of 4"]
   wait_for_nightfall(tab)
   expect tab.texts(css(".race li")) == ["Lowii 11", "Rajah 9", "Macro 6", "Ephi 6", "You 4"]
-  expect tab.texts(css(".stats > :last-child > *")) == ["The season's catch", "4 of 120"]
+  expect last_figure(tab) == ["The season's catch", "4 of 120"]
   expect tab.stored(:local, "records") is none and tab.stored(:local, "season_records") is none
 
   // A reload gives the same night.

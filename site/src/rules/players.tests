@@ -1,6 +1,7 @@
 // Some ways to play, for tests to try.
 import ./dawn { Dawn }
 import ./forest { Forest }
+import ./growth { Growth }
 import ./places { Seat }
 import ./season { Season }
 
@@ -58,4 +59,20 @@ pub fn season_of(catches: [Int], seed: Int = 5) -> Season {
   var season = Season(seed, true)
   for wanted in catches { catch_in_a_day(edit season, wanted) }
   season
+}
+
+// Returns a season at its first nightfall, after a day on which nobody oozed.
+pub fn idle_night() -> Season {
+  var season = Season(5, true)
+  season.end_day(play_day(5, :idle))
+  season
+}
+
+// Plays the season's next days well. After each, it buys what it can of `wanted`, in that order.
+pub fn play_well(edit season: Season, days: Int, wanted: [Growth]) {
+  for _ in 0..days {
+    season.begin_day()
+    season.end_day(play_from(season.dawn(), :frugal))
+    for growth in wanted { season.buy(growth) }
+  }
 }

@@ -146,7 +146,8 @@ test "a day counts only once, when it's over, and in its own season" {
   expect season.days.size == 1 and season.caught(:yours) == 4
 }
 
-// The ticket's words, in licks: this is what a shrew expects after a visit.
+// Returns the licks that a shrew expects after a visit. It's a model to check memory.stet against,
+// so it shares none of that code.
 fn expectation(before: Int?, licks: Int, is_doubled: Bool) -> Int {
   (expected, given) = (before else 25, min(if is_doubled { licks * 2 } else { licks }, 100))
   if given > expected { (expected + given) / 2 } else { (expected * 3 + given) / 4 }
