@@ -2,6 +2,7 @@ import json
 import test_tabs { BoundingBox, BrowserTab, css, open_blank_tab, wait }
 import ./rules/cast { Name }
 import ./rules/places { Site }
+import ./rules/replay
 import ./rules/season { Season }
 
 // On this day, Pip eats at 1.95 s and sits on the first pitcher at 3.4 s. Its meal drops at 8.95 s.
@@ -62,6 +63,10 @@ pub fn last_figure(tab: BrowserTab) -> List<Text> { tab.texts(css(".stats > :las
 // known by its Dismiss button, which the page's own warning doesn't have.
 pub fn shows_storage_notice(tab: BrowserTab) -> Bool {
   tab.is_visible("Dismiss") or tab.screen().contains("Dismiss")
+}
+
+pub fn stored_season(tab: BrowserTab) -> Season {
+  replay.read(tab.stored(:local, "season") else "") else panic("a good season is saved")
 }
 
 pub fn is_oozing(tab: BrowserTab) -> Bool { tab.count(css(".ooze[aria-pressed=true]")) > 0 }
