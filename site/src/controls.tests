@@ -273,3 +273,34 @@ test "a finger lets go of a button whose guest has changed under it" {
   tab.finger_up()
   expect not is_oozing(tab)
 }
+
+test "Ctrl+P doesn't pause, and a P that's held down pauses once" {
+  set_time_limit(120s)
+  tab = open_game()
+  tab.press("ctrl+p")
+  expect not tab.is_visible("Paused")
+  tab.key_down("p")
+  for _ in 0..3 {
+    expect tab.is_visible("Paused")
+    tab.key_repeat("p")
+  }
+
+  tab.key_up("p")
+  expect tab.is_visible("Paused")
+}
+
+test "a finger that stays down through a pause oozes again only once it has lifted" {
+  set_time_limit(120s)
+  target = each(handle(0), first_button)
+  tab = open_game(has_touch_screen: true)
+  hold(tab, target)
+  expect is_oozing(tab)
+  tab.press("p")
+  expect tab.is_visible("Paused") and not is_oozing(tab)
+  tab.press("p")
+  slide(tab, target, 5.0, 5.0)
+  expect not tab.is_visible("Paused") and not is_oozing(tab)
+  tab.finger_up()
+  hold(tab, target)
+  expect is_oozing(tab)
+}

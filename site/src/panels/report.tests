@@ -182,3 +182,19 @@ test "a report stops calling its day a new best once another tab has beaten it" 
   expect last_figure(second) == ["A new best!", "33"] and last_figure(first) == ["Your best", "33"]
   expect first.texts(css(".report dd"))[0] == "4 of 81"
 }
+
+test "a season's nights have no Naturalist switch, but its last report has" {
+  set_time_limit(240s)
+  tab = open_season(season_of([26, 31, 33]))
+  expect tab.count(css(".report")) == 1 and tab.count(css(".mode-switch")) == 0
+  tab.click("Look around")
+  expect tab.texts(css(".stage-card button")) == ["Start day 4", "See the report"]
+
+  tab.click("Start day 4")
+  wait_for_nightfall(tab)
+  expect tab.texts(css("#verdict, .report > h3")) == ["No seed this season", "Day 4: A lean day"]
+  expect tab.has_text(css(".report hgroup"), "You caught 95 in all")
+  expect tab.texts(css(".report dd"))[0] == "5 of 81" and tab.count(css(".mode-switch")) == 1
+  tab.click("Look around")
+  expect tab.texts(css(".stage-card button")) == ["New season", "See the report"]
+}

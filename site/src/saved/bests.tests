@@ -1,5 +1,5 @@
 // The best day and the best season, in each mode and across tabs.
-import test_tabs { css, open_tab, role }
+import test_tabs { css, open_tab, role, wait }
 import ../helpers { last_figure, open_game, open_season, use_fewest_frames, wait_for_nightfall }
 import ../rules/players { season_of }
 
@@ -58,4 +58,22 @@ test "after a best that couldn't be saved, a day is judged by every tab's, and i
   wait_for_nightfall(tab)
   expect last_figure(tab) == [words, "8"] and tab.count(role(:alert)) == 0
   expect tab.stored(:local, "records") == `{"best":8,"best_as_naturalist":20}`
+}
+
+test "a report keeps to the best of the mode that was played, whatever its switch says" {
+  set_time_limit(240s)
+  tab = open_game()
+  use_fewest_frames(tab)
+  tab.store(:local, "records", `{"best":30,"best_as_naturalist":2}`)
+  wait_for_nightfall(tab)
+  expect last_figure(tab) == ["Your best", "30"]
+  tab.click(css(".mode-switch input"))
+  expect last_figure(tab) == ["Your best", "30"] and tab.count(css(".dial-ring")) > 0
+
+  tab.click("Play another day")
+  wait(4.5s)
+  expect tab.count(css(".ooze .dial")) == 1 and tab.count(css(".dial-ring")) == 0
+  wait_for_nightfall(tab)
+  expect last_figure(tab) == ["A new best!", "4"]
+  expect tab.stored(:local, "records") == `{"best":30,"best_as_naturalist":4}`
 }

@@ -2,7 +2,7 @@
 import json
 import test_tabs { css, open_tab, role, wait }
 import ../helpers {
-  continue_season, known_day, open_season, purse, stored_season, use_fewest_frames,
+  continue_season, known_day, open_game, open_season, purse, stored_season, use_fewest_frames,
   wait_for_nightfall,
 }
 import ../rules/players { season_of }
@@ -57,4 +57,30 @@ test "giving back that can't be saved still counts, and is saved when there's ro
   tab.set_storage_full(false)
   tab.click("Start day 2")
   expect tab.count(role(:alert)) == 0 and stored_season(tab).purse() == 35
+}
+
+test "a best day that can't be saved lasts until a reload, and its warning only for that night" {
+  set_time_limit(240s)
+  tab = open_game()
+  use_fewest_frames(tab)
+  tab.set_storage_full(true)
+  wait_for_nightfall(tab)
+  expect tab.texts(role(:alert)) == ["Your best couldn't be saved."]
+  tab.click("Back to the opening page")
+  expect tab.count(role(:alert)) == 0
+  expect tab.texts(css(".best")) == ["Your best day brought 4 droppings."]
+  tab.reload()
+  expect tab.count(css(".best")) == 0
+}
+
+test "a last day that can't be saved is offered again after a reload, with no best season" {
+  set_time_limit(240s)
+  tab = open_season(season_of([26, 31, 33]))
+  tab.click("Start day 4")
+  tab.set_storage_full(true)
+  wait_for_nightfall(tab)
+  expect tab.texts(css(".best")) == ["That's a new best season!"]
+  expect tab.texts(role(:alert)) == ["This season and your best couldn't be saved."]
+  tab.reload()
+  expect tab.is_visible("Dawn on day 4 of 4, with 90 caught.") and tab.count(css(".best")) == 0
 }

@@ -1,5 +1,5 @@
 // Mute and Naturalist mode.
-import test_tabs { css, open_tab, wait }
+import test_tabs { css, open_tab, role, wait }
 import ../helpers { known_day, use_fewest_frames }
 
 with test_tabs
@@ -33,4 +33,21 @@ test "a naturalist gets the seconds and no hints, and has a record apart" {
   expect tab.is_visible("A new best!")
   caught = tab.texts(css(".progress strong"))[0]
   expect tab.stored(:local, "records") == "\{\"best\":30,\"best_as_naturalist\":{caught}}"
+}
+
+test "settings that can't be saved have one warning, and are saved with the next that can" {
+  tab = open_tab(known_day)
+  tab.set_storage_full(true)
+  tab.click("Mute")
+  expect tab.count(role(:alert)) == 1 and tab.count(css(".stage [role=alert]")) == 1
+  tab.click(css(".mode-switch input"))
+  expect tab.texts(role(:alert)) == ["Your settings couldn't be saved."]
+  expect tab.count(css(".mode-switch + [role=alert]")) == 1
+
+  tab.set_storage_full(false)
+  tab.click("Mute")
+  expect tab.count(role(:alert)) == 0
+  tab.reload()
+  expect tab.attribute("Mute", "aria-pressed") == "false"
+  expect tab.is_checked(css(".mode-switch input"))
 }

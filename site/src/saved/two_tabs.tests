@@ -199,3 +199,17 @@ test "a new season that couldn't be saved never replaces one that's saved later"
   tab.click("Start day 2")
   expect stored_season(tab) == elsewhere and tab.has_text(role(:alert), "couldn't be saved")
 }
+
+test "a last report stays when another tab starts a season, and asks before replacing that one" {
+  set_time_limit(240s)
+  first = open_season(season_of([26, 31, 33]))
+  first.click("Start day 4")
+  wait_for_nightfall(first)
+  second = open_tab(known_day)
+  second.click("Start a season")
+  second.click("Pause")
+  expect first.is_visible("No seed this season") and not was_overtaken(first)
+  first.click("New season")
+  expect first.has_text(css("dialog.confirm"), "Dawn on day 1 of 4, with 0 caught.")
+  expect stored_season(first) == Season(5, true)
+}
