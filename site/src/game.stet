@@ -10,6 +10,7 @@ import ./rules/replay
 import ./rules/season { Season }
 import ./rules/ticks
 import ./saved
+import ./saved/bests
 import ./sound
 
 const tick_ms = 1000.0 / F64(ticks.per_second)
@@ -22,9 +23,6 @@ pub type Phase = demonstration | playing | paused | over
 
 pub var phase = Phase.demonstration
 pub var forest = new_demonstration()
-
-// The day or the season was better than any before it, at the moment that it ended.
-var has_set_best = false
 
 // This is none in a single day.
 pub var season: Season? = none
@@ -42,12 +40,6 @@ var spare_ms = 0.0
 pub live moment = F64(@forest.now) + @spare_ms / tick_ms
 
 pub live earned = @forest.earned(:yours)
-
-// Another tab may beat it while its report is open.
-pub live is_new_best = @has_set_best and match @season {
-  none => @earned == saved.best(@has_hints)
-  some(played) => played.caught(:yours) == saved.best_season(@has_hints)
-}
 
 // The picture shows a night's growing at once, though it works only from the next dawn.
 pub live gains = @season?.gains() else @forest.dawn.gains
@@ -112,7 +104,6 @@ pub fn go_to_opening_page() {
 fn show(day: Forest) {
   @forest = day
   @has_hints = @season?.has_hints else (not saved.is_naturalist)
-  @has_set_best = false
   @was_overtaken = false
   @spare_ms = 0.0
   Window.scroll_into_view("top")
@@ -202,10 +193,13 @@ fn end_day() {
   } else if @season is not none {
     day = @forest
     if not change_season(it => it.end_day(day)) { return }
-    @has_set_best = @season is some(played) and saved.record_season(played)
+    if @season is some(played) and played.is_finished() {
+      bests.season.record(played.caught(:yours), played.has_hints)
+    }
+
     enter(:over)
   } else {
-    @has_set_best = saved.record_catch(@earned, @has_hints)
+    bests.day.record(@earned, @has_hints)
     enter(:over)
   }
 }

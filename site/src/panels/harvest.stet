@@ -1,12 +1,12 @@
 // The part of the last report that looks back on the whole season.
 import extra/data_table
-import ../game
 import ../rules/accounts { Tally }
 import ../rules/season { Season }
-import ../saved
+import ../saved/bests
 
 pub view Harvest(finished: Season) {
   caught = finished.caught(:yours)
+  is_new_best = bests.season.is_new_best(caught, finished.has_hints)
 
   <hgroup>
     <h2 id="verdict" tabindex="-1" autofocus>
@@ -14,11 +14,11 @@ pub view Harvest(finished: Season) {
     </h2>
     <p>
       "You caught {caught} in all, and it takes {season.seed_price} to set seed. "
-      <strong class="best" class.new-best={game.is_new_best}>
-        if game.is_new_best {
+      <strong class="best" class.new-best={is_new_best}>
+        if is_new_best {
           "That's a new best season!"
         } else {
-          "Your best season brought {saved.best_season(finished.has_hints)}."
+          "Your best season brought {bests.season.best(finished.has_hints)}."
         }
       </strong>
     </p>

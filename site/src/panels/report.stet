@@ -7,7 +7,7 @@ import ../rules/forest { Forest }
 import ../rules/growth
 import ../rules/nectar
 import ../rules/season { Season }
-import ../saved
+import ../saved/bests
 import ./harvest { Harvest }
 import ./mode_switch { ModeSwitch }
 import ./night { Night }
@@ -52,11 +52,12 @@ pub view Report(forest: Forest, on.close) {
           <dt>"The season's catch"</dt><dd>"{current.caught(:yours)} of {season.seed_price}"</dd>
         </div>
       } else {
-        <div class.new-best={game.is_new_best}>
+        is_new_best = bests.day.is_new_best(@earned, game.has_hints)
+        <div class.new-best={is_new_best}>
           <dt>
-            if game.is_new_best { "A new best!" } else { "Your best" }
+            if is_new_best { "A new best!" } else { "Your best" }
           </dt>
-          <dd>{saved.best(game.has_hints)}</dd>
+          <dd>{bests.day.best(game.has_hints)}</dd>
         </div>
       }
     </dl>

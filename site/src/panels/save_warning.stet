@@ -1,12 +1,13 @@
 // Says what can't be saved: the season that's being played, a best that's just been set, a setting.
 import ../game
 import ../saved
+import ../saved/bests
 
 pub view SaveWarning() {
   live has_season_failed = game.season is not none and saved.has_season_failed
   live has_best_failed = match game.season {
-    none => game.phase == :over and saved.has_best_failed
-    some(current) => current.is_finished() and saved.has_best_season_failed
+    none => game.phase == :over and bests.day.has_failed
+    some(current) => current.is_finished() and bests.season.has_failed
   }
 
   if words(@has_season_failed, @has_best_failed, saved.have_settings_failed) is some(warning) {

@@ -3,13 +3,14 @@ import icons { Icon }
 import ../game
 import ../rules/growth
 import ../saved
+import ../saved/bests
 import ./mode_switch { ModeSwitch }
 import ./save_warning { SaveWarning }
 import ./season_choices { SeasonChoices }
 
 pub view Welcome() {
-  live best = saved.best(not saved.is_naturalist)
-  live best_season = saved.best_season(not saved.is_naturalist)
+  live best = bests.day.best(not saved.is_naturalist)
+  live best_season = bests.season.best(not saved.is_naturalist)
 
   <aside class="side welcome">
     if game.was_overtaken {
