@@ -9,23 +9,16 @@ import ./panels/report { MainButton, Report }
 import ./panels/save_warning { SaveWarning }
 import ./panels/top_bar { TopBar }
 import ./panels/welcome { Welcome }
-import ./saved
+import ./saved/season_save
 import ./scene/scene { Scene }
 
 // A new season is saved only if the storage has been found to hold no unfinished one, or the player
 // has said yes.
-claim before saved.replace_season(_) {
-  saved.find_unfinished_save returned none or dialog.confirm returned true
+claim before season_save.replace_with(_) {
+  season_save.find_unfinished_in_storage returned none or dialog.confirm returned true
 }
 
 view Page() {
-  // Nightfall draws its own warning, and so does the opening page's switch, which may be far below.
-  live warns_over_picture = match game.phase {
-    :playing | :paused => true
-    :demonstration => saved.latest_setting == :mute
-    :over => false
-  }
-
   <main
     class="game dark phase-{game.phase.name}"
     on.keydown={press_key(event)}
@@ -43,7 +36,7 @@ view Page() {
         }
       </Scene>
       <div class="overlay">
-        if @warns_over_picture { <SaveWarning/> }
+        <SaveWarning spot={:over_picture}/>
         <Coach/>
         if game.phase == :paused { <PauseCard/> }
         if game.phase == :over { <Nightfall/> }
@@ -75,15 +68,12 @@ view PauseCard() {
 }
 
 view Nightfall() {
-  var shows_report = true
-
-  if @shows_report {
-    <Report forest={game.forest} on.close={@shows_report = false}/>
+  if game.shows_report {
+    <Report forest={game.forest}/>
   } else {
-    <SaveWarning/>
     <section class="stage-card" aria-label="Nightfall">
       <MainButton autofocus/>
-      <button on.click={@shows_report = true}>"See the report"</button>
+      <button on.click={game.see_report()}>"See the report"</button>
     </section>
   }
 }

@@ -9,8 +9,9 @@ import ./rules/outlook
 import ./rules/replay
 import ./rules/season { Season }
 import ./rules/ticks
-import ./saved
 import ./saved/bests
+import ./saved/season_save
+import ./saved/settings
 import ./sound
 
 const tick_ms = 1000.0 / F64(ticks.per_second)
@@ -23,6 +24,9 @@ pub type Phase = demonstration | playing | paused | over
 
 pub var phase = Phase.demonstration
 pub var forest = new_demonstration()
+
+// At nightfall, the player can put the report aside to look around.
+pub var shows_report = true
 
 // This is none in a single day.
 pub var season: Season? = none
@@ -68,15 +72,15 @@ pub fn start() {
 }
 
 pub fn start_season() {
-  fresh = Season(choose_seed(), not saved.is_naturalist)
-  saved.replace_season(fresh)
+  fresh = Season(choose_seed(), not settings.is_naturalist)
+  season_save.replace_with(fresh)
   @season = fresh
   start_again()
 }
 
 pub fn continue_season() {
-  saved.read_season_again()
-  left = saved.unfinished_season else return
+  season_save.read_again()
+  left = season_save.unfinished_in_this_tab else return
   @season = left
   show(replay.resume(left) else panic("a season is saved or read only if it can be resumed"))
 }
@@ -103,7 +107,7 @@ pub fn go_to_opening_page() {
 
 fn show(day: Forest) {
   @forest = day
-  @has_hints = @season?.has_hints else (not saved.is_naturalist)
+  @has_hints = @season?.has_hints else (not settings.is_naturalist)
   @was_overtaken = false
   @spare_ms = 0.0
   Window.scroll_into_view("top")
@@ -115,7 +119,7 @@ fn change_season(change: fn(edit Season)) -> Bool {
   current = @season else return false
   var next = copy current
   change(edit next)
-  if not saved.move_season_on(current, next) {
+  if not season_save.move_on(current, next) {
     give_way()
     return false
   }
@@ -133,7 +137,7 @@ fn give_way() {
 task watch_other_tabs {
   run while @season is some(current)
     and not current.is_finished()
-    and saved.readable_season is some(latest)
+    and season_save.in_this_tab is some(latest)
     and latest != current
 
   give_way()
@@ -147,12 +151,17 @@ pub fn toggle_pause() {
   }
 }
 
+pub fn look_around() { @shows_report = false }
+
+pub fn see_report() { @shows_report = true }
+
 fn enter(next: Phase) {
   controls.release_all()
 
   // Another tab may have unmuted the game while it was paused.
   if next == :playing { sound.switch_on() }
   @phase = next
+  @shows_report = true
 }
 
 // A key that's let go in another window is never reported, so leaving the window pauses the game.

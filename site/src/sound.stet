@@ -1,23 +1,23 @@
 // The game's sounds, which are all made from short sliding tones.
 import browser
 import ./rules/cues { Cue }
-import ./saved
+import ./saved/settings
 
 var audio: AudioContext? = none
 
 // A browser allows sound only after a click or a key press, so this has to be called from one.
 pub fn switch_on() {
-  if saved.is_muted { return }
+  if settings.is_muted { return }
   if @audio is none and window.supports("AudioContext") { @audio = AudioContext() }
 }
 
 pub fn toggle() {
-  saved.toggle_muted()
+  settings.toggle_muted()
   switch_on()
 }
 
 pub fn play(cue: Cue) {
-  if saved.is_muted { return }
+  if settings.is_muted { return }
   match cue {
     :guest => {
       slide(1900.0, 2700.0, seconds: 0.06, volume: 0.05)

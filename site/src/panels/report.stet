@@ -21,10 +21,10 @@ table headline(verdict: Verdict) -> Str {
   :outdone         => "A lean day"
 }
 
-pub view Report(forest: Forest, on.close) {
+pub view Report(forest: Forest) {
   live earned = forest.earned(:yours)
 
-  <dialog.AlertDialog class="report" aria-labelledby="verdict" on.close={on.close()}>
+  <dialog.AlertDialog class="report" aria-labelledby="verdict" on.close={game.look_around()}>
     if game.season is some(current) and current.is_finished() {
       <Harvest finished={current}/>
       <h3>"Day {season.length}: {headline(accounts.verdict(forest))}"</h3>
@@ -73,8 +73,8 @@ pub view Report(forest: Forest, on.close) {
       </button>
     </div>
     <footer>
-      <div class="warning-room"><SaveWarning/></div>
-      <button on.click={on.close()}>"Look around"</button>
+      <div class="warning-room"><SaveWarning spot={:in_report}/></div>
+      <button on.click={game.look_around()}>"Look around"</button>
       <MainButton/>
     </footer>
   </dialog.AlertDialog>

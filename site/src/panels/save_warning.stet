@@ -1,16 +1,40 @@
 // Says what can't be saved: the season that's being played, a best that's just been set, a setting.
-import ../game
-import ../saved
+import ../game { Phase }
 import ../saved/bests
+import ../saved/season_save
+import ../saved/settings
 
-pub view SaveWarning() {
-  live has_season_failed = game.season is not none and saved.has_season_failed
+pub type Spot = over_picture | under_switch | in_report
+pub type Setting = mode | mute
+
+var latest_setting: Setting? = none
+
+// On the opening page, the warning goes near whichever setting was changed last.
+pub fn follow(setting: Setting) { @latest_setting = setting }
+
+// A report hides the picture, and the opening page's switch may be far below it.
+table spot_for(phase: Phase, shows_report: Bool, latest_setting: Setting?) -> Spot? {
+  :demonstration      | _     | none        => none
+  :demonstration      | _     | some(:mode) => :under_switch
+  :demonstration      | _     | some(:mute) => :over_picture
+  :playing or :paused | _     | _           => :over_picture
+  :over               | true  | _           => :in_report
+  :over               | false | _           => :over_picture
+}
+
+// There's one of these at each spot, and only the one at the right spot draws anything.
+pub view SaveWarning(spot: Spot) {
+  if spot == spot_for(game.phase, game.shows_report, @latest_setting) { <Warning/> }
+}
+
+view Warning() {
+  live has_season_failed = game.season is not none and season_save.has_failed
   live has_best_failed = match game.season {
     none => game.phase == :over and bests.day.has_failed
     some(current) => current.is_finished() and bests.season.has_failed
   }
 
-  if words(@has_season_failed, @has_best_failed, saved.have_settings_failed) is some(warning) {
+  if words(@has_season_failed, @has_best_failed, settings.has_failed) is some(warning) {
     <p class="trouble" role="alert">{warning}</p>
   }
 }

@@ -2,11 +2,11 @@
 import widgets/dialog
 import ../game
 import ../rules/season { Season }
-import ../saved
+import ../saved/season_save
 
 pub view SeasonChoices() {
   <div class="season-choices">
-    if saved.unfinished_season is some(left) {
+    if season_save.unfinished_in_this_tab is some(left) {
       <button on.click={game.continue_season()}>"Continue the season"</button>
       <p>{standing(left)}</p>
       <button on.click={ask_to_start_season()}>"Start a new season"</button>
@@ -28,7 +28,7 @@ fn standing(left: Season) -> Text {
 pub action ask_to_start_season() {
   skip if running
 
-  while season_at_stake() is some(left) {
+  while season_save.find_unfinished_in_storage_or_tab() is some(left) {
     is_sure = await dialog.confirm(
       "Replace your unfinished season?",
       detail: standing(left),
@@ -39,14 +39,8 @@ pub action ask_to_start_season() {
     if not is_sure { return }
 
     // Another tab may have saved meanwhile, and a yes is only for the season that was named.
-    if season_at_stake() == left { break }
+    if season_save.find_unfinished_in_storage_or_tab() == left { break }
   }
 
   game.start_season()
-}
-
-// That's the one in the save, or else one that this tab couldn't save.
-fn season_at_stake() -> Season? {
-  saved.read_season_again()
-  saved.find_unfinished_save() else saved.unfinished_season
 }

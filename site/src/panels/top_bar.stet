@@ -4,10 +4,16 @@ import ../game
 import ../rules/growth
 import ../rules/season
 import ../rules/ticks
-import ../saved
+import ../saved/settings
 import ../sound
+import ./save_warning
 
 pub view TopBar() {
+  fn toggle_sound() {
+    sound.toggle()
+    save_warning.follow(:mute)
+  }
+
   <header class="top-bar" id="top">
     <h1>"The Shrew's Rest Stop"</h1>
     if game.phase != :demonstration {
@@ -33,10 +39,10 @@ pub view TopBar() {
     <button
       class="icon ghost"
       aria-label="Mute"
-      aria-pressed={saved.is_muted}
-      on.click={sound.toggle()}
+      aria-pressed={settings.is_muted}
+      on.click={toggle_sound()}
     >
-      <Icon name={if saved.is_muted { icons.volume_x } else { icons.volume_2 }}/>
+      <Icon name={if settings.is_muted { icons.volume_x } else { icons.volume_2 }}/>
     </button>
   </header>
 }

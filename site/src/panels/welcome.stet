@@ -2,15 +2,16 @@
 import icons { Icon }
 import ../game
 import ../rules/growth
-import ../saved
 import ../saved/bests
+import ../saved/season_save
+import ../saved/settings
 import ./mode_switch { ModeSwitch }
 import ./save_warning { SaveWarning }
 import ./season_choices { SeasonChoices }
 
 pub view Welcome() {
-  live best = bests.day.best(not saved.is_naturalist)
-  live best_season = bests.season.best(not saved.is_naturalist)
+  live best = bests.day.best(not settings.is_naturalist)
+  live best_season = bests.season.best(not settings.is_naturalist)
 
   <aside class="side welcome">
     if game.was_overtaken {
@@ -18,7 +19,7 @@ pub view Welcome() {
         "Another tab has moved your season on, or replaced it. Only what that tab saved counts."
       </p>
     }
-    if saved.is_season_damaged {
+    if season_save.is_damaged {
       <p class="trouble" role="alert">
         "Your saved season is damaged, and can't be continued. Your bests are safe, and you can start a new season."
       </p>
@@ -31,7 +32,7 @@ pub view Welcome() {
     <SeasonChoices/>
     <div id="mode-choice" on.change={Window.scroll_into_view("mode-choice")}>
       <ModeSwitch/>
-      if saved.latest_setting == :mode { <SaveWarning/> }
+      <SaveWarning spot={:under_switch}/>
     </div>
     if @best > 0 {
       <p class="best">"Your best day brought {@best.with_noun("dropping", "droppings")}."</p>
