@@ -9,6 +9,7 @@ import ./panels/report { MainButton, Report }
 import ./panels/save_warning { SaveWarning }
 import ./panels/top_bar { TopBar }
 import ./panels/welcome { Welcome }
+import ./rules/nightfall { Nightfall }
 import ./saved/season_save
 import ./scene/scene { Scene }
 
@@ -39,7 +40,13 @@ view Page() {
         <SaveWarning spot={:over_picture}/>
         <Coach/>
         if game.phase == :paused { <PauseCard/> }
-        if game.phase == :over { <Nightfall/> }
+        if game.nightfall is some(nightfall) {
+          if game.shows_report {
+            <Report nightfall={nightfall} forest={game.forest}/>
+          } else {
+            <NightfallCard nightfall={nightfall}/>
+          }
+        }
       </div>
     </div>
     <Dock/>
@@ -67,13 +74,9 @@ view PauseCard() {
   </section>
 }
 
-view Nightfall() {
-  if game.shows_report {
-    <Report forest={game.forest}/>
-  } else {
-    <section class="stage-card" aria-label="Nightfall">
-      <MainButton autofocus/>
-      <button on.click={game.see_report()}>"See the report"</button>
-    </section>
-  }
+view NightfallCard(nightfall: Nightfall) {
+  <section class="stage-card" aria-label="Nightfall">
+    <MainButton nightfall={nightfall} autofocus/>
+    <button on.click={game.see_report()}>"See the report"</button>
+  </section>
 }

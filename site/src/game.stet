@@ -4,6 +4,7 @@ import ./controls
 import ./rules/cues
 import ./rules/forest { Forest }
 import ./rules/growth { Growth }
+import ./rules/nightfall { Nightfall }
 import ./rules/opening
 import ./rules/outlook
 import ./rules/replay
@@ -44,6 +45,8 @@ var spare_ms = 0.0
 pub live moment = F64(@forest.now) + @spare_ms / tick_ms
 
 pub live earned = @forest.earned(:yours)
+
+pub live nightfall: Nightfall? = if @phase == :over { nightfall.of(@season) } else { none }
 
 // The picture shows a night's growing at once, though it works only from the next dawn.
 pub live gains = @season?.gains() else @forest.dawn.gains
@@ -199,16 +202,15 @@ fn advance(ms: F64) {
 fn end_day() {
   if @phase == :demonstration {
     @forest = new_demonstration()
-  } else if @season is not none {
-    day = @forest
-    if not change_season(it => it.end_day(day)) { return }
-    if @season is some(played) and played.is_finished() {
-      bests.season.record(played.caught(:yours), played.has_hints)
-    }
+    return
+  }
 
-    enter(:over)
-  } else {
-    bests.day.record(@earned, @has_hints)
-    enter(:over)
+  day = @forest
+  if @season is not none and not change_season(it => it.end_day(day)) { return }
+  enter(:over)
+  match @nightfall {
+    some(:single_day) => bests.day.record(@earned, @has_hints)
+    some(:season_end(finished)) => bests.season.record(finished.caught(:yours), finished.has_hints)
+    else => return
   }
 }

@@ -1,4 +1,4 @@
-// The report at the end of a day.
+// The report at the end of a day. Each kind of nightfall has its own, which lists what it holds.
 import extra/data_table
 import widgets/dialog
 import ../game
@@ -6,6 +6,7 @@ import ../rules/accounts { Account, Verdict }
 import ../rules/forest { Forest }
 import ../rules/growth
 import ../rules/nectar
+import ../rules/nightfall { Nightfall }
 import ../rules/season { Season }
 import ../saved/bests
 import ./harvest { Harvest }
@@ -15,87 +16,86 @@ import ./race { Race }
 import ./save_warning { SaveWarning }
 import ./season_choices
 
-table headline(verdict: Verdict) -> Str {
-  :flowered        => "You flowered!"
-  :beat_the_rivals => "The best seat on the mountain"
-  :outdone         => "A lean day"
-}
-
-pub view Report(forest: Forest) {
-  live earned = forest.earned(:yours)
-
+pub view Report(nightfall: Nightfall, forest: Forest) {
   <dialog.AlertDialog class="report" aria-labelledby="verdict" on.close={game.look_around()}>
-    if game.season is some(current) and current.is_finished() {
-      <Harvest finished={current}/>
-      <h3>"Day {season.length}: {headline(accounts.verdict(forest))}"</h3>
-    } else {
-      <hgroup>
-        <h2 id="verdict" tabindex="-1" autofocus>{headline(accounts.verdict(forest))}</h2>
-        if @earned < growth.flower_price or game.season is none { <p>{moral(@earned)}</p> }
-        if game.season is some(current) { <p class="seed-news">{seed_news(current)}</p> }
-      </hgroup>
+    match nightfall {
+      :single_day => <SingleDayReport forest={forest}/>
+      :season_night(current) => <SeasonNightReport forest={forest} current={current}/>
+      :season_end(finished) => <SeasonEndReport forest={forest} finished={finished}/>
     }
-    <dl class="stats">
-      <div><dt>"Droppings caught"</dt><dd>"{@earned} of {accounts.all_droppings(forest)}"</dd></div>
-      <div>
-        <dt>"Drops of nectar served"</dt>
-        <dd>{nectar.in_drops(forest.supply(:yours).licked / nectar.lick)}</dd>
-      </div>
-      <div>
-        <dt>"Nectar that paid off"</dt>
-        <dd>
-          if accounts.well_spent(forest) is some(percent) { "{percent}%" } else { "–" }
-        </dd>
-      </div>
-      if game.season is some(current) {
-        <div>
-          <dt>"The season's catch"</dt><dd>"{current.caught(:yours)} of {season.seed_price}"</dd>
-        </div>
-      } else {
-        is_new_best = bests.day.is_new_best(@earned, game.has_hints)
-        <div class.new-best={is_new_best}>
-          <dt>
-            if is_new_best { "A new best!" } else { "Your best" }
-          </dt>
-          <dd>{bests.day.best(game.has_hints)}</dd>
-        </div>
-      }
-    </dl>
-    if game.season is some(current) and not current.is_finished() { <Night current={current}/> }
-    <div class="details">
-      <Race forest={forest}/>
-      <GuestBook rows={forest.shrews.map(shrew => accounts.account_of(shrew))}/>
-    </div>
-    <div class="row">
-      if game.season?.is_finished() != false { <ModeSwitch/> }
-      <button class="link plain" on.click={game.go_to_opening_page()}>
-        "Back to the opening page"
-      </button>
-    </div>
     <footer>
       <div class="warning-room"><SaveWarning spot={:in_report}/></div>
       <button on.click={game.look_around()}>"Look around"</button>
-      <MainButton/>
+      <MainButton nightfall={nightfall}/>
     </footer>
   </dialog.AlertDialog>
 }
 
-pub view MainButton(...button) {
-  <button class="primary" on.click={play_on()} ...>
-    match game.season {
-      none => "Play another day"
-      some(current) if current.is_finished() => "New season"
-      some(current) => "Start day {current.day_number() + 1}"
+view SingleDayReport(forest: Forest) {
+  earned = forest.earned(:yours)
+
+  <Heading forest={forest}><p>{moral(earned)}</p></Heading>
+  <Figures forest={forest}><BestDay earned={earned}/></Figures>
+  <Details forest={forest}/>
+  <div class="row"><ModeSwitch/><BackButton/></div>
+}
+
+view SeasonNightReport(forest: Forest, current: Season) {
+  earned = forest.earned(:yours)
+
+  <Heading forest={forest}>
+    if earned < growth.flower_price { <p>{moral(earned)}</p> }
+    <p class="seed-news">{seed_news(current)}</p>
+  </Heading>
+  <Figures forest={forest}><SeasonCatch played={current}/></Figures>
+  <Night current={current}/>
+  <Details forest={forest}/>
+  <div class="row"><BackButton/></div>
+}
+
+view SeasonEndReport(forest: Forest, finished: Season) {
+  <Harvest finished={finished}/>
+  <h3>"Day {season.length}: {headline(accounts.verdict(forest))}"</h3>
+  <Figures forest={forest}><SeasonCatch played={finished}/></Figures>
+  <Details forest={forest}/>
+  <div class="row"><ModeSwitch/><BackButton/></div>
+}
+
+pub view MainButton(nightfall: Nightfall, ...button) {
+  <button class="primary" on.click={play_on(nightfall)} ...>
+    match nightfall {
+      :single_day => "Play another day"
+      :season_night(current) => "Start day {current.day_number() + 1}"
+      :season_end(_) => "New season"
     }
   </button>
 }
 
-fn play_on() {
-  match game.season {
-    none => game.start()
-    some(current) if current.is_finished() => season_choices.ask_to_start_season()
-    some(_) => game.start_next_day()
+fn play_on(nightfall: Nightfall) {
+  match nightfall {
+    :single_day => game.start()
+    :season_night(_) => game.start_next_day()
+    :season_end(_) => season_choices.ask_to_start_season()
   }
+}
+
+view BackButton() {
+  <button class="link plain" on.click={game.go_to_opening_page()}>
+    "Back to the opening page"
+  </button>
+}
+
+view Heading(forest: Forest, children: view()) {
+  <hgroup>
+    <h2 id="verdict" tabindex="-1" autofocus>{headline(accounts.verdict(forest))}</h2>
+    children()
+  </hgroup>
+}
+
+table headline(verdict: Verdict) -> Str {
+  :flowered        => "You flowered!"
+  :beat_the_rivals => "The best seat on the mountain"
+  :outdone         => "A lean day"
 }
 
 fn moral(earned: Int) -> Text {
@@ -112,6 +112,49 @@ fn seed_news(current: Season) -> Text {
   more = current.shortfall().with_noun("more dropping", "more droppings")
   if current.days_left() == 1 { return "To set seed, it takes {more} on the last day." }
   "To set seed, it takes {more}, or {current.daily_need()} a day."
+}
+
+// These are the day's own three, and then the one that the report adds.
+view Figures(forest: Forest, children: view()) {
+  <dl class="stats">
+    <div>
+      <dt>"Droppings caught"</dt>
+      <dd>"{forest.earned(:yours)} of {accounts.all_droppings(forest)}"</dd>
+    </div>
+    <div>
+      <dt>"Drops of nectar served"</dt>
+      <dd>{nectar.in_drops(forest.supply(:yours).licked / nectar.lick)}</dd>
+    </div>
+    <div>
+      <dt>"Nectar that paid off"</dt>
+      <dd>
+        if accounts.well_spent(forest) is some(percent) { "{percent}%" } else { "–" }
+      </dd>
+    </div>
+    children()
+  </dl>
+}
+
+view BestDay(earned: Size) {
+  is_new_best = bests.day.is_new_best(earned, game.has_hints)
+
+  <div class.new-best={is_new_best}>
+    <dt>
+      if is_new_best { "A new best!" } else { "Your best" }
+    </dt>
+    <dd>{bests.day.best(game.has_hints)}</dd>
+  </div>
+}
+
+view SeasonCatch(played: Season) {
+  <div><dt>"The season's catch"</dt><dd>"{played.caught(:yours)} of {season.seed_price}"</dd></div>
+}
+
+view Details(forest: Forest) {
+  <div class="details">
+    <Race forest={forest}/>
+    <GuestBook rows={forest.shrews.map(shrew => accounts.account_of(shrew))}/>
+  </div>
 }
 
 view GuestBook(rows: List<Account>) {

@@ -29,9 +29,10 @@ pub view SaveWarning(spot: Spot) {
 
 view Warning() {
   live has_season_failed = game.season is not none and season_save.has_failed
-  live has_best_failed = match game.season {
-    none => game.phase == :over and bests.day.has_failed
-    some(current) => current.is_finished() and bests.season.has_failed
+  live has_best_failed = match game.nightfall {
+    some(:single_day) => bests.day.has_failed
+    some(:season_end(_)) => bests.season.has_failed
+    some(:season_night(_)) | none => false
   }
 
   if words(@has_season_failed, @has_best_failed, settings.has_failed) is some(warning) {
