@@ -12,6 +12,7 @@ import ./panels/welcome { Welcome }
 import ./rules/nightfall { Nightfall }
 import ./saved/season_save
 import ./scene/scene { Scene }
+import ./today
 
 // A new season is saved only if the storage has been found to hold no unfinished one, or the player
 // has said yes.
@@ -21,7 +22,7 @@ claim before season_save.replace_with(_) {
 
 view Page() {
   <main
-    class="game dark phase-{game.phase.name}"
+    class="game dark phase-{today.phase.name}"
     on.keydown={press_key(event)}
     on.keyup={controls.release_key(event)}
     on.pointerup={controls.release_pointer(event)}
@@ -31,18 +32,18 @@ view Page() {
   >
     <TopBar/>
     <div class="stage">
-      <Scene forest={game.forest} gains={game.gains} moment={game.moment}>
-        if game.phase == :playing {
-          <Handles pitcher_count={game.forest.pitcher_count(:yours)}/>
+      <Scene forest={today.forest} gains={game.gains} moment={today.moment}>
+        if today.phase == :playing {
+          <Handles pitcher_count={today.forest.pitcher_count(:yours)}/>
         }
       </Scene>
       <div class="overlay">
         <SaveWarning spot={:over_picture}/>
         <Coach/>
-        if game.phase == :paused { <PauseCard/> }
+        if today.phase == :paused { <PauseCard/> }
         if game.nightfall is some(nightfall) {
-          if game.shows_report {
-            <Report nightfall={nightfall} forest={game.forest}/>
+          if today.shows_report {
+            <Report nightfall={nightfall} forest={today.forest}/>
           } else {
             <NightfallCard nightfall={nightfall}/>
           }
@@ -50,15 +51,15 @@ view Page() {
       </div>
     </div>
     <Dock/>
-    if game.phase == :demonstration { <Welcome/> } else { <Notebook/> }
+    if today.phase == :demonstration { <Welcome/> } else { <Notebook/> }
     <dialog.ConfirmDialog/>
   </main>
 }
 
 fn press_key(event: KeyEvent) {
   if event.key is "p" | "P" | "Escape" and not (event.repeat or event.ctrl or event.meta) {
-    game.toggle_pause()
-  } else if game.phase == :playing and controls.target_of(event) is some(target) {
+    today.toggle_pause()
+  } else if today.phase == :playing and controls.target_of(event) is some(target) {
     controls.press_key(event, target)
   } else if event.repeat and event.key is " " | "Enter" {
     // A key that was already down for oozing mustn't press a button that has just appeared.
@@ -69,14 +70,14 @@ fn press_key(event: KeyEvent) {
 view PauseCard() {
   <section class="stage-card" aria-label="Paused">
     <h2>"Paused"</h2>
-    <button class="primary" autofocus on.click={game.toggle_pause()}>"Carry on"</button>
-    <button on.click={game.start_again()}>"Start again"</button>
+    <button class="primary" autofocus on.click={today.toggle_pause()}>"Carry on"</button>
+    <button on.click={game.start_day_again()}>"Start again"</button>
   </section>
 }
 
 view NightfallCard(nightfall: Nightfall) {
   <section class="stage-card" aria-label="Nightfall">
     <MainButton nightfall={nightfall} autofocus/>
-    <button on.click={game.see_report()}>"See the report"</button>
+    <button on.click={today.see_report()}>"See the report"</button>
   </section>
 }

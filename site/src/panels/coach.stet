@@ -1,14 +1,14 @@
 // A line of advice, which floats at the top of the picture.
-import ../game
 import ../rules/advice { Advice }
+import ../today
 
 pub view Coach() {
-  live latest = advice.of(game.forest, has_hints: game.has_hints)
+  live latest = advice.of(today.forest, has_hints: today.has_hints)
 
   <div class="coach" role="status">
-    if game.phase == :demonstration {
+    if today.phase == :demonstration {
       <p>"This plant is playing by itself, to show you how."</p>
-    } else if game.phase == :playing and @latest is some(latest) {
+    } else if today.phase == :playing and @latest is some(latest) {
       <p class.urgent={latest is :hold(_) | :new_pitcher(_) | :in_flower}>{words(latest)}</p>
     }
   </div>

@@ -1,22 +1,23 @@
 // The nectar gauge, and a button for each pitcher that says who is on it.
 import ../controls
-import ../game
 import ../rules/growth
 import ../rules/nectar
 import ../rules/outlook
 import ../rules/places { Pitcher, Seat, most_pitchers }
 import ../rules/shrew { Shrew, Visit }
 import ../scene/dial { Dial }
+import ../seasons
+import ../today
 
 pub view Dock() {
-  <section class="dock" aria-label="Your pitchers" inert={game.phase != :playing}>
+  <section class="dock" aria-label="Your pitchers" inert={today.phase != :playing}>
     <Gauge/>
     for pitcher in 0..most_pitchers { <OozeButton pitcher={pitcher}/> }
   </section>
 }
 
 view Gauge() {
-  live supply = game.forest.supply(:yours)
+  live supply = today.forest.supply(:yours)
   live drops = @supply.reserve / nectar.drop
 
   <div class="gauge" class.low={@drops < 2}>
@@ -27,16 +28,16 @@ view Gauge() {
 }
 
 view OozeButton(pitcher: Pitcher) {
-  live is_grown = pitcher < game.forest.pitcher_count(:yours)
-  live guest = game.forest.guest(Seat { site: :yours, pitcher })
-  live is_ready = @guest is some(shrew) and outlook.of(shrew, game.forest.now) == :ready
+  live is_grown = pitcher < today.forest.pitcher_count(:yours)
+  live guest = today.forest.guest(Seat { site: :yours, pitcher })
+  live is_ready = @guest is some(shrew) and outlook.of(shrew, today.forest.now) == :ready
 
   <button
     class="ooze plain"
-    class.ready={game.has_hints and @is_ready}
+    class.ready={today.has_hints and @is_ready}
     aria-label="Ooze pitcher {pitcher + 1}"
     aria-describedby="pitcher-{pitcher}"
-    aria-pressed={@is_grown and game.held.has(pitcher)}
+    aria-pressed={@is_grown and today.held.has(pitcher)}
     disabled={not @is_grown}
     on.pointerdown={controls.press_pointer(event, :one(pitcher))}
     on.pointermove={}
@@ -47,8 +48,8 @@ view OozeButton(pitcher: Pitcher) {
     <kbd>{pitcher + 1}</kbd>
     <span class="occupant" id="pitcher-{pitcher}">
       if @guest is some(shrew) {
-        <Guest shrew={shrew} now={game.forest.now}/>
-      } else if @is_grown and game.phase == :over {
+        <Guest shrew={shrew} now={today.forest.now}/>
+      } else if @is_grown and today.phase == :over {
         <span><strong>"Closed"</strong><small>"Until dawn"</small></span>
       } else if @is_grown {
         <span><strong>"Vacant"</strong><small>"Hold to ooze"</small></span>
@@ -56,7 +57,7 @@ view OozeButton(pitcher: Pitcher) {
         <span>
           <strong>"Bud"</strong>
           <small>
-            "Opens at {growth.price(pitcher)}" if game.season is not none { " in all" }
+            "Opens at {growth.price(pitcher)}" if seasons.current is not none { " in all" }
           </small>
         </span>
       }
@@ -77,7 +78,7 @@ view Guest(shrew: Shrew, now: Int) {
 
 fn prospects(shrew: Shrew, visit: Visit, now: Int) -> Text {
   if shrew.paid_during(visit) { return "Paid. Let go!" }
-  if not game.has_hints { return "Takes {shrew.name.delay_seconds}s" }
+  if not today.has_hints { return "Takes {shrew.name.delay_seconds}s" }
   match outlook.of(shrew, now) {
     :ready => "Nearly ready!"
     :early => "Too soon"

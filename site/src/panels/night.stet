@@ -1,9 +1,9 @@
 // The part of a night's report that looks ahead, with the rival that grew and the growths for sale.
-import ../game
 import ../rules/growth { Growth }
 import ../rules/nectar
 import ../rules/plant
 import ../rules/season { Season }
+import ../seasons
 
 pub view Night(current: Season) {
   <section class="night" aria-labelledby="purse">
@@ -27,7 +27,7 @@ view Offer(current: Season, offer: Growth) {
   live is_owned = current.owns(offer)
 
   fn press(is_by_key: Bool) {
-    if @is_owned { game.give_back(offer) } else { game.buy(offer) }
+    if @is_owned { seasons.give_back(offer) } else { seasons.buy(offer) }
 
     // The keyboard moves to the button that replaces this one. That can scroll the report, so after
     // a click or a tap the focus is left to fall on the card.

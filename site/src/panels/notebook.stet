@@ -1,10 +1,10 @@
 // A line for each shrew, with its delay, what it's doing, and what it remembers of each plant.
-import ../game
 import ../rules/memory { Memory, Reward, greatest_reward }
 import ../rules/nectar
 import ../rules/places { Site }
 import ../rules/shrew { Activity, Shrew }
 import ../scene/dial { Dial }
+import ../today
 
 pub view Notebook() {
   <aside class="side notebook" aria-label="Field notes">
@@ -17,8 +17,8 @@ pub view Notebook() {
       </div>
     </header>
     <ul>
-      for shrew in game.forest.shrews key shrew.name {
-        <Entry shrew={shrew} now={game.forest.now}/>
+      for shrew in today.forest.shrews key shrew.name {
+        <Entry shrew={shrew} now={today.forest.now}/>
       }
     </ul>
   </aside>

@@ -9,15 +9,15 @@ import ../rules/nectar
 import ../rules/nightfall { Nightfall }
 import ../rules/season { Season }
 import ../saved/bests
+import ../today
 import ./harvest { Harvest }
 import ./mode_switch { ModeSwitch }
 import ./night { Night }
 import ./race { Race }
 import ./save_warning { SaveWarning }
-import ./season_choices
 
 pub view Report(nightfall: Nightfall, forest: Forest) {
-  <dialog.AlertDialog class="report" aria-labelledby="verdict" on.close={game.look_around()}>
+  <dialog.AlertDialog class="report" aria-labelledby="verdict" on.close={today.look_around()}>
     match nightfall {
       :single_day => <SingleDayReport forest={forest}/>
       :season_night(current) => <SeasonNightReport forest={forest} current={current}/>
@@ -25,7 +25,7 @@ pub view Report(nightfall: Nightfall, forest: Forest) {
     }
     <footer>
       <div class="warning-room"><SaveWarning spot={:in_report}/></div>
-      <button on.click={game.look_around()}>"Look around"</button>
+      <button on.click={today.look_around()}>"Look around"</button>
       <MainButton nightfall={nightfall}/>
     </footer>
   </dialog.AlertDialog>
@@ -62,21 +62,13 @@ view SeasonEndReport(forest: Forest, finished: Season) {
 }
 
 pub view MainButton(nightfall: Nightfall, ...button) {
-  <button class="primary" on.click={play_on(nightfall)} ...>
+  <button class="primary" on.click={game.play_on(nightfall)} ...>
     match nightfall {
       :single_day => "Play another day"
       :season_night(current) => "Start day {current.day_number() + 1}"
       :season_end(_) => "New season"
     }
   </button>
-}
-
-fn play_on(nightfall: Nightfall) {
-  match nightfall {
-    :single_day => game.start()
-    :season_night(_) => game.start_next_day()
-    :season_end(_) => season_choices.ask_to_start_season()
-  }
 }
 
 view BackButton() {
@@ -136,13 +128,13 @@ view Figures(forest: Forest, children: view()) {
 }
 
 view BestDay(earned: Size) {
-  is_new_best = bests.day.is_new_best(earned, game.has_hints)
+  is_new_best = bests.day.is_new_best(earned, today.has_hints)
 
   <div class.new-best={is_new_best}>
     <dt>
       if is_new_best { "A new best!" } else { "Your best" }
     </dt>
-    <dd>{bests.day.best(game.has_hints)}</dd>
+    <dd>{bests.day.best(today.has_hints)}</dd>
   </div>
 }
 

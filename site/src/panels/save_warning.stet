@@ -1,8 +1,10 @@
 // Says what can't be saved: the season that's being played, a best that's just been set, a setting.
-import ../game { Phase }
+import ../game
 import ../saved/bests
 import ../saved/season_save
 import ../saved/settings
+import ../seasons
+import ../today { Phase }
 
 pub type Spot = over_picture | under_switch | in_report
 pub type Setting = mode | mute
@@ -24,11 +26,11 @@ table spot_for(phase: Phase, shows_report: Bool, latest_setting: Setting?) -> Sp
 
 // There's one of these at each spot, and only the one at the right spot draws anything.
 pub view SaveWarning(spot: Spot) {
-  if spot == spot_for(game.phase, game.shows_report, @latest_setting) { <Warning/> }
+  if spot == spot_for(today.phase, today.shows_report, @latest_setting) { <Warning/> }
 }
 
 view Warning() {
-  live has_season_failed = game.season is not none and season_save.has_failed
+  live has_season_failed = seasons.current is not none and season_save.has_failed
   live has_best_failed = match game.nightfall {
     some(:single_day) => bests.day.has_failed
     some(:season_end(_)) => bests.season.has_failed

@@ -5,6 +5,7 @@ import ../helpers {
   wait_for_nightfall,
 }
 import ../rules/players { season_of }
+import ../rules/season { Season }
 
 with test_tabs
 

@@ -1,11 +1,12 @@
 // The score, the time that's left, and the buttons that aren't part of the game.
 import icons { Icon }
-import ../game
 import ../rules/growth
 import ../rules/season
 import ../rules/ticks
 import ../saved/settings
+import ../seasons
 import ../sound
+import ../today
 import ./save_warning
 
 pub view TopBar() {
@@ -16,22 +17,22 @@ pub view TopBar() {
 
   <header class="top-bar" id="top">
     <h1>"The Shrew's Rest Stop"</h1>
-    if game.phase != :demonstration {
-      <Progress earned={game.earned} head_start={game.forest.dawn.gains.caught}/>
+    if today.phase != :demonstration {
+      <Progress earned={today.earned} head_start={today.forest.dawn.gains.caught}/>
       <div class="clock">
-        if game.season is some(current) {
+        if seasons.current is some(current) {
           <p class="season">"Day {current.day_number()} of {season.length}"</p>
         }
         <p role="timer">
-          if game.phase == :over { "Nightfall" } else { {time_left(game.forest.now)} }
+          if today.phase == :over { "Nightfall" } else { {time_left(today.forest.now)} }
         </p>
       </div>
       <button
         class="icon ghost"
         aria-label="Pause"
-        aria-pressed={game.phase == :paused}
-        disabled={game.phase == :over}
-        on.click={game.toggle_pause()}
+        aria-pressed={today.phase == :paused}
+        disabled={today.phase == :over}
+        on.click={today.toggle_pause()}
       >
         <Icon name={icons.pause}/>
       </button>
@@ -54,7 +55,7 @@ view Progress(earned: Int, head_start: Int) {
       <p>
         <strong>{earned}</strong> if earned == 1 { " dropping" } else { " droppings" }
       </p>
-      if game.season is not none {
+      if seasons.current is not none {
         <p class="season">"Season: {head_start + earned} of {season.seed_price}"</p>
       }
     </div>

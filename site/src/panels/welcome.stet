@@ -5,6 +5,7 @@ import ../rules/growth
 import ../saved/bests
 import ../saved/season_save
 import ../saved/settings
+import ../seasons
 import ./mode_switch { ModeSwitch }
 import ./save_warning { SaveWarning }
 import ./season_choices { SeasonChoices }
@@ -14,7 +15,7 @@ pub view Welcome() {
   live best_season = bests.season.best(not settings.is_naturalist)
 
   <aside class="side welcome">
-    if game.was_overtaken {
+    if seasons.was_overtaken {
       <p class="trouble" role="alert">
         "Another tab has moved your season on, or replaced it. Only what that tab saved counts."
       </p>
@@ -28,7 +29,7 @@ pub view Welcome() {
     <p>
       "In Borneo, some plants feed nectar to tree shrews, and live on what the shrews leave behind. This is true."
     </p>
-    <button class="primary" autofocus on.click={game.start()}>"Open for the day"</button>
+    <button class="primary" autofocus on.click={game.start_single_day()}>"Open for the day"</button>
     <SeasonChoices/>
     <div id="mode-choice" on.change={Window.scroll_into_view("mode-choice")}>
       <ModeSwitch/>

@@ -1,19 +1,19 @@
 // A shrew's dial, which says how long ago it ate. With hints, it also has a ring that closes at the
 // moment that the meal drops, and it turns gold a little before. It fits in a square 44 wide.
-import ../game
 import ../rules/outlook
 import ../rules/shrew { Shrew }
+import ../today
 
 pub view Dial(shrew: Shrew, now: Int) {
   hint = outlook.of(shrew, now)
 
   <g
     class="dial"
-    class.dial-ready={game.has_hints and hint == :ready}
-    class.dial-empty={game.has_hints and hint == :empty}
+    class.dial-ready={today.has_hints and hint == :ready}
+    class.dial-empty={today.has_hints and hint == :empty}
   >
     <circle class="dial-face" r="21"/>
-    if game.has_hints { <Ring progress={outlook.progress(shrew, now)}/> }
+    if today.has_hints { <Ring progress={outlook.progress(shrew, now)}/> }
     <text y="5">
       if outlook.seconds_since_meal(shrew, now) is some(seconds) { "{seconds}s" } else { "–" }
     </text>
