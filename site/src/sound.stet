@@ -28,7 +28,7 @@ pub fn play(cue: Cue) {
       slide(140.0, 620.0, seconds: 0.16, volume: 0.4)
       slide(1175.0, 1175.0, seconds: 0.5, volume: 0.1, after: 0.14)
     }
-    :growth => for i, pitch in [587.0, 740.0, 880.0, 1175.0, 1480.0] {
+    :milestone => for i, pitch in [587.0, 740.0, 880.0, 1175.0, 1480.0] {
       slide(pitch, pitch, seconds: 0.6, volume: 0.1, after: 0.3 + 0.09 * F64(i))
     }
   }

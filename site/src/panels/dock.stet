@@ -1,6 +1,6 @@
 // The nectar gauge, and a button for each pitcher that says who is on it.
 import ../controls
-import ../rules/growth
+import ../rules/milestones
 import ../rules/nectar
 import ../rules/outlook
 import ../rules/places { Pitcher, Seat, most_pitchers }
@@ -57,7 +57,8 @@ view OozeButton(pitcher: Pitcher) {
         <span>
           <strong>"Bud"</strong>
           <small>
-            "Opens at {growth.price(pitcher)}" if seasons.current is not none { " in all" }
+            "Opens at {milestones.catch_to_open(pitcher)}"
+            if seasons.current is not none { " in all" }
           </small>
         </span>
       }

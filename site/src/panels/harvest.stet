@@ -13,7 +13,7 @@ pub view Harvest(finished: Season) {
       if finished.has_set_seed() { "You set seed!" } else { "No seed this season" }
     </h2>
     <p>
-      "You caught {caught} in all, and it takes {season.seed_price} to set seed. "
+      "You caught {caught} in all, and it takes {season.catch_to_set_seed} to set seed. "
       <strong class="best" class.new-best={is_new_best}>
         if is_new_best {
           "That's a new best season!"

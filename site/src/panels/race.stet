@@ -1,7 +1,7 @@
 // A chart of how many droppings each plant had caught, through the day.
 import ../rules/accounts
 import ../rules/forest { Forest }
-import ../rules/growth
+import ../rules/milestones
 import ../rules/places { Site }
 
 const width = 400
@@ -9,9 +9,9 @@ const height = 200
 
 pub view Race(forest: Forest) {
   live standings = accounts.standings(forest)
-  live top = max(forest.earned(@standings[0]), growth.flower_price)
+  live top = max(forest.earned(@standings[0]), milestones.catch_to_flower)
 
-  goal = level(growth.flower_price, @top)
+  goal = level(milestones.catch_to_flower, @top)
 
   <figure class="race">
     <svg
@@ -21,7 +21,7 @@ pub view Race(forest: Forest) {
     >
       <path class="axis" d="M0 {height}H{width}"/>
       <path class="axis goal-line" d="M0 {goal}H{width}"/>
-      <text y={goal - 6}>"Flower at {growth.flower_price}"</text>
+      <text y={goal - 6}>"Flower at {milestones.catch_to_flower}"</text>
       <text y={height + 18}>"Dawn"</text>
       <text x={width} y={height + 18} text-anchor="end">"Nightfall"</text>
       for site in @standings.reversed() {

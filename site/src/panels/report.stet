@@ -4,7 +4,7 @@ import widgets/dialog
 import ../game
 import ../rules/accounts { Account, Verdict }
 import ../rules/forest { Forest }
-import ../rules/growth
+import ../rules/milestones
 import ../rules/nectar
 import ../rules/nightfall { Nightfall }
 import ../rules/season { Season }
@@ -44,7 +44,7 @@ view SeasonNightReport(forest: Forest, current: Season) {
   earned = forest.earned(:yours)
 
   <Heading forest={forest}>
-    if earned < growth.flower_price { <p>{moral(earned)}</p> }
+    if earned < milestones.catch_to_flower { <p>{moral(earned)}</p> }
     <p class="seed-news">{seed_news(current)}</p>
   </Heading>
   <Figures forest={forest}><SeasonCatch played={current}/></Figures>
@@ -91,7 +91,7 @@ table headline(verdict: Verdict) -> Str {
 }
 
 fn moral(earned: Int) -> Text {
-  short = growth.flower_price - earned
+  short = milestones.catch_to_flower - earned
   if short <= 0 {
     return "Your seedlings will owe it all to good timing and regular customers."
   }
@@ -139,7 +139,9 @@ view BestDay(earned: Size) {
 }
 
 view SeasonCatch(played: Season) {
-  <div><dt>"The season's catch"</dt><dd>"{played.caught(:yours)} of {season.seed_price}"</dd></div>
+  <div>
+    <dt>"The season's catch"</dt><dd>"{played.caught(:yours)} of {season.catch_to_set_seed}"</dd>
+  </div>
 }
 
 view Details(forest: Forest) {

@@ -12,7 +12,7 @@ pub view SeasonChoices() {
     } else {
       <button on.click={seasons.ask_to_start()}>"Start a season"</button>
       <p>
-        "Four days, with growths to buy each night. Catch {season.seed_price} in all to set seed."
+        "Four days, with growths to buy each night. Catch {season.catch_to_set_seed} in all to set seed."
       </p>
     }
   </div>

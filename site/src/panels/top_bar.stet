@@ -1,6 +1,6 @@
 // The score, the time that's left, and the buttons that aren't part of the game.
 import icons { Icon }
-import ../rules/growth
+import ../rules/milestones
 import ../rules/season
 import ../rules/ticks
 import ../saved/settings
@@ -18,7 +18,7 @@ pub view TopBar() {
   <header class="top-bar" id="top">
     <h1>"The Shrew's Rest Stop"</h1>
     if today.phase != :demonstration {
-      <Progress earned={today.earned} head_start={today.forest.dawn.gains.caught}/>
+      <Progress earned={today.earned} head_start={today.forest.dawn.gains.head_start(:yours)}/>
       <div class="clock">
         if seasons.current is some(current) {
           <p class="season">"Day {current.day_number()} of {season.length}"</p>
@@ -56,19 +56,25 @@ view Progress(earned: Int, head_start: Int) {
         <strong>{earned}</strong> if earned == 1 { " dropping" } else { " droppings" }
       </p>
       if seasons.current is not none {
-        <p class="season">"Season: {head_start + earned} of {season.seed_price}"</p>
+        <p class="season">"Season: {head_start + earned} of {season.catch_to_set_seed}"</p>
       }
     </div>
     <div class="bar">
-      <div style.width="{min(earned * 100 / growth.flower_price, 100)}%"></div>
+      <div style.width="{min(earned * 100 / milestones.catch_to_flower, 100)}%"></div>
       for pitcher in 1..4 {
-        opens_at = growth.price(pitcher) - head_start
-        if opens_at > 0 { <i style.left="{opens_at * 100 / growth.flower_price}%"></i> }
+        opens_at = milestones.catch_to_open(pitcher) - head_start
+        if opens_at > 0 {
+          <i style.left="{opens_at * 100 / milestones.catch_to_flower}%"></i>
+        }
       }
     </div>
-    <p class="goal" class.reached={earned >= growth.flower_price}>
+    <p class="goal" class.reached={earned >= milestones.catch_to_flower}>
       <Icon name={icons.flower}/>
-      if earned >= growth.flower_price { "In flower" } else { "Flower at {growth.flower_price}" }
+      if earned >= milestones.catch_to_flower {
+        "In flower"
+      } else {
+        "Flower at {milestones.catch_to_flower}"
+      }
     </p>
   </div>
 }

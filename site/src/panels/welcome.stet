@@ -1,7 +1,7 @@
 // What the game is, and how to play it.
 import icons { Icon }
 import ../game
-import ../rules/growth
+import ../rules/milestones
 import ../saved/bests
 import ../saved/season_save
 import ../saved/settings
@@ -69,7 +69,7 @@ pub view Welcome() {
         <Icon name={icons.flower}/>
         <p>
           <strong>"Droppings grow pitchers."</strong>
-          " Catch {growth.flower_price} by nightfall, about three minutes away, and you flower."
+          " Catch {milestones.catch_to_flower} by nightfall, about three minutes away, and you flower."
         </p>
       </li>
     </ul>

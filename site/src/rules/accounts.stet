@@ -1,7 +1,7 @@
 // The figures in the report at the end of a day or a season.
 import fields
 import ./forest { Forest }
-import ./growth
+import ./milestones
 import ./places { Site }
 import ./season { Season }
 import ./shrew { Shrew, Visit }
@@ -47,7 +47,7 @@ pub fn standings(forest: Forest) -> List<Site> {
 }
 
 pub fn verdict(forest: Forest) -> Verdict {
-  if forest.earned(:yours) >= growth.flower_price { return :flowered }
+  if forest.earned(:yours) >= milestones.catch_to_flower { return :flowered }
   if standings(forest)[0] == :yours { :beat_the_rivals } else { :outdone }
 }
 

@@ -1,7 +1,7 @@
 // The one thing that's most worth telling the player just now.
 import ./cast { Name }
 import ./forest { Forest }
-import ./growth
+import ./milestones
 import ./nectar
 import ./outlook
 import ./places { Seat, most_pitchers }
@@ -40,9 +40,10 @@ spec fn has_guest(forest: Forest, name: Name, is_ready: Bool) -> Bool {
 
 fn news(forest: Forest) -> Advice? {
   catches = forest.catch_times(:yours)
-  if has_just_reached(catches, growth.flower_price, forest.now) { return :in_flower }
+  if has_just_reached(catches, milestones.catch_to_flower, forest.now) { return :in_flower }
+  head_start = forest.dawn.gains.head_start(:yours)
   for pitcher in reverse 1..most_pitchers {
-    if has_just_reached(catches, growth.price(pitcher) - forest.dawn.gains.caught, forest.now) {
+    if has_just_reached(catches, milestones.catch_to_open(pitcher) - head_start, forest.now) {
       return :new_pitcher(pitcher + 1)
     }
   }
@@ -50,8 +51,8 @@ fn news(forest: Forest) -> Advice? {
   none
 }
 
-fn has_just_reached(catches: [Int], price: Int, now: Int) -> Bool {
-  catches.get(price - 1) is some(at) and now - at < news_lasts
+fn has_just_reached(catches: [Int], goal: Int, now: Int) -> Bool {
+  catches.get(goal - 1) is some(at) and now - at < news_lasts
 }
 
 // The player is talked through each guest until the second pitcher opens.

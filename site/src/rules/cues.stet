@@ -1,17 +1,21 @@
 // The things that have just happened to the player's plant, and are worth a sound.
 import ./forest { Forest }
-import ./growth
+import ./milestones
 import ./shrew { Shrew }
 
-pub type Cue = guest | lick | payment | growth
+// A milestone is a new pitcher, or the flower.
+pub type Cue = guest | lick | payment | milestone
 
 // Returns the cues of the tick that the forest has just finished.
 pub fn of(forest: Forest) -> List<Cue> {
   var cues = forest.shrews.filter_map(shrew => cue_of(shrew, forest))
   earned = forest.earned(:yours)
   before = earned - cues.count(cue => cue == :payment)
-  head_start = forest.dawn.gains.caught
-  if growth.stage(head_start, earned) > growth.stage(head_start, before) { cues.push(:growth) }
+  head_start = forest.dawn.gains.head_start(:yours)
+  if milestones.reached(head_start, earned) > milestones.reached(head_start, before) {
+    cues.push(:milestone)
+  }
+
   cues
 }
 

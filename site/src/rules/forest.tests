@@ -1,5 +1,6 @@
 import ./dawn { Gains }
 import ./growth { Growth }
+import ./milestones
 import ./nectar
 import ./players { Style, play_day }
 import ./ticks
@@ -163,12 +164,12 @@ test "a pitcher that hasn't grown can't ooze" {
 }
 
 test "it pays to be choosy, and only a choosy plant flowers" {
-  expect average_catch(:idle) < growth.flower_price / 4
+  expect average_catch(:idle) < milestones.catch_to_flower / 4
   frugal_catch = average_catch(:frugal)
-  expect frugal_catch >= growth.flower_price
+  expect frugal_catch >= milestones.catch_to_flower
   for style in [Style.never_lets_go, Style.feeds_everyone] {
     expect average_catch(style) * 2 < frugal_catch
-    expect eight_days(style).all(day => day.earned(:yours) < growth.flower_price)
+    expect eight_days(style).all(day => day.earned(:yours) < milestones.catch_to_flower)
   }
 }
 

@@ -1,6 +1,6 @@
 // How each plant makes and serves its nectar.
 import ./dawn { Gains }
-import ./growth
+import ./milestones
 import ./nectar { Amount, Nectar, drop }
 import ./places { Pitcher, Seat, Site, most_pitchers }
 import ./ticks
@@ -27,7 +27,7 @@ pub fn pitcher_count(site: Site, earned: Size) -> Int {
     (pitcher < result) == is_open(Seat { site, pitcher }, earned)
   }
 
-  if site == :yours { growth.pitcher_count(earned) } else { 1 }
+  if site == :yours { milestones.pitcher_count(earned) } else { 1 }
 }
 
 pub fn brew_rate(site: Site, earned: Size, gains: Gains) -> Amount {
@@ -36,7 +36,7 @@ pub fn brew_rate(site: Site, earned: Size, gains: Gains) -> Amount {
 
   if site == :yours {
     sap = if gains.has(site, :rich_sap) { tenth } else { 0 }
-    growth.brew_rate(growth.pitcher_count(earned)) + sap
+    milestones.brew_rate(milestones.pitcher_count(earned)) + sap
   } else {
     rival_brew_rate(site) + 2 * tenth * gains.spurts_of(site)
   }
@@ -56,7 +56,11 @@ test "Rich sap speeds up only you, and a spurt only its own rival" {
 }
 
 pub spec fn is_open(seat: Seat, caught: Int) -> Bool {
-  if seat.site == :yours { caught >= growth.price(seat.pitcher) } else { seat.pitcher == 0 }
+  if seat.site == :yours {
+    caught >= milestones.catch_to_open(seat.pitcher)
+  } else {
+    seat.pitcher == 0
+  }
 }
 
 // This is what's on a lid once its plant has had its turn, from what the plant had `before`.

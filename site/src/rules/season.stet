@@ -10,7 +10,7 @@ import ./presses { Press }
 pub const length = 4
 
 // The plant sets seed, and the player wins, with this many droppings in all.
-pub const seed_price = 120
+pub const catch_to_set_seed = 120
 
 pub type Catches = List<Size> where it.size == Site.all.size
 
@@ -76,14 +76,14 @@ pub fn Season.caught(self, site: Site) -> Size { @days.sum(day => day.caught[Int
 pub fn Season.has_set_seed(self) -> Bool {
   claim result == (@days.size == 4 and @caught(:yours) >= 120)
 
-  @is_finished() and @caught(:yours) >= seed_price
+  @is_finished() and @caught(:yours) >= catch_to_set_seed
 }
 
 // Returns how many more droppings it takes to set seed.
 pub fn Season.shortfall(self) -> Int {
   claim if @caught(:yours) >= 120 { result == 0 } else { @caught(:yours) + result == 120 }
 
-  max(seed_price - @caught(:yours), 0)
+  max(catch_to_set_seed - @caught(:yours), 0)
 }
 
 pub fn Season.days_left(self) -> Int { length - @days.size }

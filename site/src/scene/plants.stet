@@ -1,6 +1,7 @@
 // The five plants, drawn from the state of the forest.
 import ../rules/forest { Forest }
 import ../rules/growth { Growth }
+import ../rules/milestones
 import ../rules/nectar { Nectar }
 import ../rules/places { Pitcher, Seat, Site, most_pitchers }
 import ./pitcher_art { Bud, Flower, Leaf, Sparkles, Well }
@@ -47,7 +48,7 @@ pub view YourPlant(supply: Nectar, earned: Size, earned_in_all: Size, growths: L
       for (angle, percent) in [(-160, 105), (-12, 115), (-118, 70), (-48, 80)] key angle {
         <Leaf angle={F64(angle)} scale={F64(percent) / 100.0}/>
       }
-      if earned >= growth.flower_price { <Flower/> }
+      if earned >= milestones.catch_to_flower { <Flower/> }
     </g>
     for pitcher in 0..most_pitchers { <Stalk pitcher={pitcher}/> }
     if growths.has(:deep_well) {
@@ -58,11 +59,11 @@ pub view YourPlant(supply: Nectar, earned: Size, earned_in_all: Size, growths: L
     for pitcher in 0..most_pitchers {
       mouth = poses.of_seat(Seat { site: :yours, pitcher })
       <g transform="translate({mouth.x} {mouth.y})">
-        if pitcher < growth.pitcher_count(earned_in_all) {
+        if pitcher < milestones.pitcher_count(earned_in_all) {
           <g class="pitcher"><pitcher_art.Pitcher wetness={wetness(supply, pitcher)}/></g>
           if growths.has(:sweet_nectar) { <Sparkles/> }
         } else {
-          <Bud ripeness={F64(earned_in_all) / F64(growth.price(pitcher))}/>
+          <Bud ripeness={F64(earned_in_all) / F64(milestones.catch_to_open(pitcher))}/>
         }
       </g>
     }
