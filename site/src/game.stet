@@ -53,7 +53,7 @@ task run {
 fn count_day() {
   seasons.end_day(today.forest)
   match @nightfall {
-    some(:single_day) => bests.day.record(today.earned, today.has_hints)
+    some(:single_day) => bests.day.record(today.caught, today.has_hints)
     some(:season_end(finished)) => bests.season.record(finished.caught(:yours), finished.has_hints)
     some(:season_night(_)) | none => return
   }

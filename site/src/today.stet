@@ -25,7 +25,7 @@ pub var shows_report = true
 // This is the time in ticks, with the fraction that lets the shrews move smoothly between them.
 pub live moment = F64(@forest.now) + clock.fraction
 
-pub live earned = @forest.earned(:yours)
+pub live caught = @forest.caught(:yours)
 
 pub live held = if @phase == :demonstration {
   outlook.ready_pitchers(@forest)

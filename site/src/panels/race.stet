@@ -9,7 +9,7 @@ const height = 200
 
 pub view Race(forest: Forest) {
   live standings = accounts.standings(forest)
-  live top = max(forest.earned(@standings[0]), milestones.catch_to_flower)
+  live top = max(forest.caught(@standings[0]), milestones.catch_to_flower)
 
   goal = level(milestones.catch_to_flower, @top)
 
@@ -38,7 +38,7 @@ pub view Race(forest: Forest) {
           <svg viewBox="0 0 40 8" aria-hidden="true">
             <Line site={site} class="key" d="M0 4H40"/>
           </svg>
-          "{site.label} " <strong>{forest.earned(site)}</strong>
+          "{site.label} " <strong>{forest.caught(site)}</strong>
         </li>
       }
     </ol>

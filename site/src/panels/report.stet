@@ -32,19 +32,19 @@ pub view Report(nightfall: Nightfall, forest: Forest) {
 }
 
 view SingleDayReport(forest: Forest) {
-  earned = forest.earned(:yours)
+  caught = forest.caught(:yours)
 
-  <Heading forest={forest}><p>{moral(earned)}</p></Heading>
-  <Figures forest={forest}><BestDay earned={earned}/></Figures>
+  <Heading forest={forest}><p>{moral(caught)}</p></Heading>
+  <Figures forest={forest}><BestDay caught={caught}/></Figures>
   <Details forest={forest}/>
   <div class="row"><ModeSwitch/><BackButton/></div>
 }
 
 view SeasonNightReport(forest: Forest, current: Season) {
-  earned = forest.earned(:yours)
+  caught = forest.caught(:yours)
 
   <Heading forest={forest}>
-    if earned < milestones.catch_to_flower { <p>{moral(earned)}</p> }
+    if caught < milestones.catch_to_flower { <p>{moral(caught)}</p> }
     <p class="seed-news">{seed_news(current)}</p>
   </Heading>
   <Figures forest={forest}><SeasonCatch played={current}/></Figures>
@@ -90,8 +90,8 @@ table headline(verdict: Verdict) -> Str {
   :outdone         => "A lean day"
 }
 
-fn moral(earned: Int) -> Text {
-  short = milestones.catch_to_flower - earned
+fn moral(caught: Int) -> Text {
+  short = milestones.catch_to_flower - caught
   if short <= 0 {
     return "Your seedlings will owe it all to good timing and regular customers."
   }
@@ -111,7 +111,7 @@ view Figures(forest: Forest, children: view()) {
   <dl class="stats">
     <div>
       <dt>"Droppings caught"</dt>
-      <dd>"{forest.earned(:yours)} of {accounts.all_droppings(forest)}"</dd>
+      <dd>"{forest.caught(:yours)} of {accounts.all_droppings(forest)}"</dd>
     </div>
     <div>
       <dt>"Drops of nectar served"</dt>
@@ -127,8 +127,8 @@ view Figures(forest: Forest, children: view()) {
   </dl>
 }
 
-view BestDay(earned: Size) {
-  is_new_best = bests.day.is_new_best(earned, today.has_hints)
+view BestDay(caught: Size) {
+  is_new_best = bests.day.is_new_best(caught, today.has_hints)
 
   <div class.new-best={is_new_best}>
     <dt>

@@ -31,7 +31,7 @@ test "the report shows the day that was played" {
   set_time_limit(180s)
   tab = open_game()
   model = hold_first_pitcher_all_day(tab)
-  expect Site.all.map(site => model.earned(site)) == [8, 3, 2, 8, 3]
+  expect Site.all.map(site => model.caught(site)) == [8, 3, 2, 8, 3]
   expect model.shrews.sum(shrew => shrew.gut.meals.size) == 75
   expect model.supply(:yours).licked == 20_560
 

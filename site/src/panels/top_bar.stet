@@ -18,7 +18,7 @@ pub view TopBar() {
   <header class="top-bar" id="top">
     <h1>"The Shrew's Rest Stop"</h1>
     if today.phase != :demonstration {
-      <Progress earned={today.earned} head_start={today.forest.dawn.gains.head_start(:yours)}/>
+      <Progress caught={today.caught} head_start={today.forest.dawn.gains.head_start(:yours)}/>
       <div class="clock">
         if seasons.current is some(current) {
           <p class="season">"Day {current.day_number()} of {season.length}"</p>
@@ -49,18 +49,18 @@ pub view TopBar() {
 }
 
 // `head_start` is the catch of the season's earlier days, which brings each pitcher nearer.
-view Progress(earned: Int, head_start: Int) {
+view Progress(caught: Int, head_start: Int) {
   <div class="progress">
     <div>
       <p>
-        <strong>{earned}</strong> if earned == 1 { " dropping" } else { " droppings" }
+        <strong>{caught}</strong> if caught == 1 { " dropping" } else { " droppings" }
       </p>
       if seasons.current is not none {
-        <p class="season">"Season: {head_start + earned} of {season.catch_to_set_seed}"</p>
+        <p class="season">"Season: {head_start + caught} of {season.catch_to_set_seed}"</p>
       }
     </div>
     <div class="bar">
-      <div style.width="{min(earned * 100 / milestones.catch_to_flower, 100)}%"></div>
+      <div style.width="{min(caught * 100 / milestones.catch_to_flower, 100)}%"></div>
       for pitcher in 1..4 {
         opens_at = milestones.catch_to_open(pitcher) - head_start
         if opens_at > 0 {
@@ -68,9 +68,9 @@ view Progress(earned: Int, head_start: Int) {
         }
       }
     </div>
-    <p class="goal" class.reached={earned >= milestones.catch_to_flower}>
+    <p class="goal" class.reached={caught >= milestones.catch_to_flower}>
       <Icon name={icons.flower}/>
-      if earned >= milestones.catch_to_flower {
+      if caught >= milestones.catch_to_flower {
         "In flower"
       } else {
         "Flower at {milestones.catch_to_flower}"

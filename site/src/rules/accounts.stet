@@ -43,11 +43,11 @@ pub fn well_spent(forest: Forest) -> Int? {
 
 // Returns the plants with the best first. The player has to beat a rival outright to pass it.
 pub fn standings(forest: Forest) -> List<Site> {
-  Site.all.sorted_by(site => (-forest.earned(site), site == :yours))
+  Site.all.sorted_by(site => (-forest.caught(site), site == :yours))
 }
 
 pub fn verdict(forest: Forest) -> Verdict {
-  if forest.earned(:yours) >= milestones.catch_to_flower { return :flowered }
+  if forest.caught(:yours) >= milestones.catch_to_flower { return :flowered }
   if standings(forest)[0] == :yours { :beat_the_rivals } else { :outdone }
 }
 

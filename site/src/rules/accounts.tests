@@ -24,7 +24,7 @@ test "the accounts agree with a tally that's kept while watching the pitchers" {
   accounts = forest.shrews.map(shrew => account_of(shrew))
   expect accounts.sum(account => account.visits) == visits
   expect accounts.sum(account => account.licks) == served
-  expect accounts.sum(account => account.paid) == forest.earned(:yours)
+  expect accounts.sum(account => account.paid) == forest.caught(:yours)
   expect well_spent(forest) == repaid * 100 / served
 }
 

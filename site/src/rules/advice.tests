@@ -7,7 +7,7 @@ fn advice_in_day(style: Style, caught: Size = 0) -> List<(Advice, Int)> {
   var given = List<(Advice, Int)>(), last: Advice? = none
   while not forest.is_over() {
     latest = of(forest)
-    if latest != last and latest is some(advice) { given.push((advice, forest.earned(:yours))) }
+    if latest != last and latest is some(advice) { given.push((advice, forest.caught(:yours))) }
     last = latest
     forest.step(players.presses(forest, style))
   }
@@ -30,7 +30,7 @@ test "on a later day, pitchers are announced by the season's catch and the flowe
 
 test "the lessons stop at the second pitcher" {
   lessons = advice_in_day(:frugal).filter(((advice, _)) => advice is :hold(_) | :let_go(_))
-  expect lessons.size > 2 and lessons.all(((_, earned)) => earned < 2)
+  expect lessons.size > 2 and lessons.all(((_, caught)) => caught < 2)
 }
 
 test "only a plant that spends is told that it's out of nectar" {

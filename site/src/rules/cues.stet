@@ -9,10 +9,10 @@ pub type Cue = guest | lick | payment | milestone
 // Returns the cues of the tick that the forest has just finished.
 pub fn of(forest: Forest) -> List<Cue> {
   var cues = forest.shrews.filter_map(shrew => cue_of(shrew, forest))
-  earned = forest.earned(:yours)
-  before = earned - cues.count(cue => cue == :payment)
+  caught = forest.caught(:yours)
+  before = caught - cues.count(cue => cue == :payment)
   head_start = forest.dawn.gains.head_start(:yours)
-  if milestones.reached(head_start, earned) > milestones.reached(head_start, before) {
+  if milestones.reached(head_start, caught) > milestones.reached(head_start, before) {
     cues.push(:milestone)
   }
 

@@ -71,17 +71,17 @@ pub fn Forest.at(dawn: Dawn) -> Forest {
 
 pub fn Forest.supply(self, site: Site) -> read Nectar { @supplies[Int(site)] }
 
-pub fn Forest.earned(self, site: Site) -> Size {
+pub fn Forest.caught(self, site: Site) -> Size {
   claim result == laws.caught(@shrews, site)
 
   @shrews.sum(shrew => shrew.paid_to(site))
 }
 
 // This is the catch that opens pitchers, which in a season includes the earlier days'.
-pub fn Forest.earned_in_all(self, site: Site) -> Size {
+pub fn Forest.caught_in_all(self, site: Site) -> Size {
   claim result == laws.caught_in_all(@dawn, @shrews, site)
 
-  @dawn.gains.head_start(site) + @earned(site)
+  @dawn.gains.head_start(site) + @caught(site)
 }
 
 // Returns the tick of each dropping that a plant has caught, in order.
@@ -91,7 +91,7 @@ pub fn Forest.catch_times(self, site: Site) -> List<Int> {
 }
 
 pub fn Forest.pitcher_count(self, site: Site) -> Int {
-  plant.pitcher_count(site, @earned_in_all(site))
+  plant.pitcher_count(site, @caught_in_all(site))
 }
 
 pub fn Forest.guest(self, seat: Seat) -> read Shrew? {
@@ -129,7 +129,7 @@ pub fn Forest.step(edit self, held: [Int]) {
     before = old @supply(site)
     room = before.capacity - before.reserve
     @supply(site).brewed
-      == before.brewed + min(plant.brew_rate(site, old @earned_in_all(site), @dawn.gains), room)
+      == before.brewed + min(plant.brew_rate(site, old @caught_in_all(site), @dawn.gains), room)
   }
 
   // Nectar that has been licked up never comes back, so a plant that's licked ends up with less.
@@ -142,7 +142,7 @@ pub fn Forest.step(edit self, held: [Int]) {
   // A lid gains just what's oozed on it, and loses just a lick to the shrew that's sitting on it.
   claim every seat: Seat {
     filled =
-      lid_after_flow(old @supply(seat.site), seat, old @earned_in_all(seat.site), @dawn.gains, held)
+      lid_after_flow(old @supply(seat.site), seat, old @caught_in_all(seat.site), @dawn.gains, held)
     @supply(seat.site).lids[seat.pitcher]
       == laws.after_licking(filled, laws.is_taken(old @shrews, seat))
   }
@@ -160,7 +160,7 @@ pub fn Forest.step(edit self, held: [Int]) {
       and lid_after_flow(
         old @supply(seat.site),
         seat,
-        old @earned_in_all(seat.site),
+        old @caught_in_all(seat.site),
         @dawn.gains,
         held,
       ) >= nectar.lick
@@ -204,10 +204,10 @@ pub fn Forest.step(edit self, held: [Int]) {
     }
   }
 
-  earnings = Site.all.map(site => @earned_in_all(site))
+  catches = Site.all.map(site => @caught_in_all(site))
   presses.record(edit @pressed, @now, held)
   @now += 1
   @dice = @dice.thrown(@shrews.size)
-  turns.run_plants(edit @supplies, earnings, @dawn.gains, held)
-  turns.run_shrews(edit @shrews, edit @supplies, @now, earnings, @dawn.gains, @dice.rolls)
+  turns.run_plants(edit @supplies, catches, @dawn.gains, held)
+  turns.run_shrews(edit @shrews, edit @supplies, @now, catches, @dawn.gains, @dice.rolls)
 }

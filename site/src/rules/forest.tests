@@ -7,7 +7,7 @@ import ./ticks
 
 fn eight_days(style: Style) -> List<Forest> { List.filled_by(8, seed => play_day(seed, style)) }
 
-fn average_catch(style: Style) -> Int { eight_days(style).sum(day => day.earned(:yours)) / 8 }
+fn average_catch(style: Style) -> Int { eight_days(style).sum(day => day.caught(:yours)) / 8 }
 
 fn visits_to_you(style: Style) -> Int {
   shrews = eight_days(style).flat_map(day => day.shrews)
@@ -42,7 +42,7 @@ test "a plant earns just the droppings that fall while a shrew is on it" {
     forest.step(players.presses(forest, :choosy))
   }
 
-  expect Site.all.map(site => forest.earned(site)) == seen and seen.all(count => count > 0)
+  expect Site.all.map(site => forest.caught(site)) == seen and seen.all(count => count > 0)
 }
 
 test "nectar on your lid changes nothing for a shrew until one has sat there" (seed: u8) {
@@ -100,7 +100,7 @@ test "a pitcher opens at the very dropping that pays for it" {
   while not forest.is_over() {
     before = forest.pitcher_count(:yours)
     forest.step(players.presses(forest, :frugal))
-    if forest.pitcher_count(:yours) > before { opened_at.push(forest.earned(:yours)) }
+    if forest.pitcher_count(:yours) > before { opened_at.push(forest.caught(:yours)) }
     for pitcher in forest.pitcher_count(:yours)..4 {
       expect forest.guest(Seat { site: :yours, pitcher }) is none
     }
@@ -169,7 +169,7 @@ test "it pays to be choosy, and only a choosy plant flowers" {
   expect frugal_catch >= milestones.catch_to_flower
   for style in [Style.never_lets_go, Style.feeds_everyone] {
     expect average_catch(style) * 2 < frugal_catch
-    expect eight_days(style).all(day => day.earned(:yours) < milestones.catch_to_flower)
+    expect eight_days(style).all(day => day.caught(:yours) < milestones.catch_to_flower)
   }
 }
 

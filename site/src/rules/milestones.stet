@@ -13,13 +13,13 @@ pub table catch_to_open(pitcher: Pitcher) -> Int {
   else => 12
 }
 
-pub fn pitcher_count(earned: Size) -> Int {
+pub fn pitcher_count(caught: Size) -> Int {
   claim 1 <= result <= most_pitchers
-  claim every pitcher: Pitcher { (pitcher < result) == (earned >= catch_to_open(pitcher)) }
+  claim every pitcher: Pitcher { (pitcher < result) == (caught >= catch_to_open(pitcher)) }
 
-  if earned >= catch_to_open(3) { return 4 }
-  if earned >= catch_to_open(2) { return 3 }
-  if earned >= catch_to_open(1) { 2 } else { 1 }
+  if caught >= catch_to_open(3) { return 4 }
+  if caught >= catch_to_open(2) { return 3 }
+  if caught >= catch_to_open(1) { 2 } else { 1 }
 }
 
 // Each pitcher comes with a leaf, so a larger plant brews a little more at each tick.
@@ -30,7 +30,7 @@ pub table brew_rate(pitchers: Int) -> Amount {
   else => 8
 }
 
-expect [0, 1, 2, 5, 6, 11, 12, 99].map(earned => pitcher_count(earned)) == [1, 1, 2, 2, 3, 3, 4, 4]
+expect [0, 1, 2, 5, 6, 11, 12, 99].map(caught => pitcher_count(caught)) == [1, 1, 2, 2, 3, 3, 4, 4]
 
 // This goes up by one with each new pitcher, and once more with the day's flower.
 pub fn reached(head_start: Size, today: Size) -> Int {

@@ -21,22 +21,22 @@ pub fn first_supply(site: Site, gains: Gains) -> Nectar {
   Nectar(if gains.has(site, :deep_well) { 30 * drop } else { 15 * drop }, drop / 2)
 }
 
-pub fn pitcher_count(site: Site, earned: Size) -> Int {
+pub fn pitcher_count(site: Site, caught: Size) -> Int {
   claim 1 <= result <= most_pitchers
   claim every pitcher: Pitcher {
-    (pitcher < result) == is_open(Seat { site, pitcher }, earned)
+    (pitcher < result) == is_open(Seat { site, pitcher }, caught)
   }
 
-  if site == :yours { milestones.pitcher_count(earned) } else { 1 }
+  if site == :yours { milestones.pitcher_count(caught) } else { 1 }
 }
 
-pub fn brew_rate(site: Site, earned: Size, gains: Gains) -> Amount {
+pub fn brew_rate(site: Site, caught: Size, gains: Gains) -> Amount {
   // Every plant brews, but none fast enough to keep a shrew licking for ever.
   claim 0 < result < nectar.lick
 
   if site == :yours {
     sap = if gains.has(site, :rich_sap) { tenth } else { 0 }
-    milestones.brew_rate(milestones.pitcher_count(earned)) + sap
+    milestones.brew_rate(milestones.pitcher_count(caught)) + sap
   } else {
     rival_brew_rate(site) + 2 * tenth * gains.spurts_of(site)
   }
@@ -47,7 +47,7 @@ pub proof fn each_pitcher_brews_faster(less: Size, more: Size, gains: Gains) {
   claim brew_rate(:yours, less, gains) < brew_rate(:yours, more, gains)
 }
 
-expect [0, 2, 6, 12].map(earned => brew_rate(:yours, earned, Gains {})) == [4, 5, 6, 8]
+expect [0, 2, 6, 12].map(caught => brew_rate(:yours, caught, Gains {})) == [4, 5, 6, 8]
 
 test "Rich sap speeds up only you, and a spurt only its own rival" {
   gains = Gains { growths: [:rich_sap], spurts: [:lowii, :macrophylla, :lowii] }
@@ -108,22 +108,22 @@ spec fn thirst(supply: Nectar, seat: Seat, caught: Size, held: [Int]) -> Int {
 }
 
 // Runs a plant for one tick. `held` has the pitchers whose buttons the player is holding.
-pub fn flow(edit supply: Nectar, site: Site, earned: Size, gains: Gains, held: [Int]) {
+pub fn flow(edit supply: Nectar, site: Site, caught: Size, gains: Gains, held: [Int]) {
   spec room = old supply.capacity - old supply.reserve
-  claim supply.brewed == old supply.brewed + min(brew_rate(site, earned, gains), room)
+  claim supply.brewed == old supply.brewed + min(brew_rate(site, caught, gains), room)
   claim supply.licked == old supply.licked
   claim if site == :yours and held.is_empty() { supply.lids == old supply.lids }
   claim every pitcher: Pitcher {
-    supply.lids[pitcher] == lid_after_flow(old supply, Seat { site, pitcher }, earned, gains, held)
+    supply.lids[pitcher] == lid_after_flow(old supply, Seat { site, pitcher }, caught, gains, held)
   }
 
-  supply.brew(brew_rate(site, earned, gains))
-  for pitcher in 0..pitcher_count(site, earned) {
-    invariant supply.reserve == spare_for(pitcher, old supply, site, earned, gains, held)
+  supply.brew(brew_rate(site, caught, gains))
+  for pitcher in 0..pitcher_count(site, caught) {
+    invariant supply.reserve == spare_for(pitcher, old supply, site, caught, gains, held)
     invariant every other: Pitcher {
       supply.lids[other]
         == if other < pitcher {
-          lid_after_flow(old supply, Seat { site, pitcher: other }, earned, gains, held)
+          lid_after_flow(old supply, Seat { site, pitcher: other }, caught, gains, held)
         } else {
           old supply.lids[other]
         }

@@ -38,11 +38,11 @@ fn play_to_catch(dawn: Dawn, wanted: Int) -> Forest {
   for lapse in 0..30 {
     var forest = Forest.at(dawn)
     while not forest.is_over() {
-      is_resting = forest.now / 100 == lapse or forest.earned(:yours) >= wanted - lapse % 4
+      is_resting = forest.now / 100 == lapse or forest.caught(:yours) >= wanted - lapse % 4
       forest.step(presses(forest, if is_resting { :idle } else { :frugal }))
     }
 
-    if forest.earned(:yours) == wanted { return forest }
+    if forest.caught(:yours) == wanted { return forest }
   }
 
   panic("this day can't be made to bring {wanted}")

@@ -180,7 +180,7 @@ pub fn Season.end_day(edit self, forest: Forest) {
   }
 
   if @is_night or not forest.is_over() or forest.dawn != @dawn() { return }
-  caught = Site.all.map(site => forest.earned(site))
+  caught = Site.all.map(site => forest.caught(site))
   memories = forest.shrews.map(shrew => shrew.memory)
   @days.push(Day { caught, memories, presses: forest.pressed })
   @is_night = true

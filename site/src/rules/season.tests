@@ -3,7 +3,7 @@ import ./plant
 import ./players { Style, catch_in_a_day, play_day, play_from, season_of }
 
 fn your_rate(forest: Forest) -> Int {
-  plant.brew_rate(:yours, forest.earned_in_all(:yours), forest.dawn.gains)
+  plant.brew_rate(:yours, forest.caught_in_all(:yours), forest.dawn.gains)
 }
 
 test "an idle first day is the single day, and the second carries on from it" {
@@ -18,10 +18,10 @@ test "an idle first day is the single day, and the second carries on from it" {
   season.begin_day()
   var second = Forest.at(season.dawn())
   expect second.pitcher_count(:yours) == 2 and second.supply(:yours).reserve == 15 * nectar.drop
-  expect second.earned(:yours) == 0 and second.earned_in_all(:yours) == 4
+  expect second.caught(:yours) == 0 and second.caught_in_all(:yours) == 4
   expect second.shrews.map(shrew => shrew.memory) == first.shrews.map(shrew => shrew.memory)
   while second.pitcher_count(:yours) == 2 { second.step(players.presses(second, :frugal)) }
-  expect second.earned(:yours) == 2
+  expect second.caught(:yours) == 2
 }
 
 test "a catch of 35 buys Rich sap and Deep well, once each" {
@@ -179,7 +179,7 @@ test "a whole season keeps its books, whatever is bought or given back" (seed: I
       for site in Site.all { expect shrew.memory.recall(site) == expected[i][Int(site)] }
     }
 
-    purse += day.earned(:yours)
+    purse += day.caught(:yours)
     for wish in wishes {
       match wish {
         :buy(growth) => {

@@ -1,5 +1,5 @@
 // The two halves of a tick, in which each plant has a turn and then each shrew does. `supplies` and
-// `earnings` have an item for each plant. The claims here are the steps to those of `Forest.step`.
+// `catches` have an item for each plant. The claims here are the steps to those of `Forest.step`.
 import ./dawn { Gains }
 import ./laws
 import ./nectar { Nectar }
@@ -7,28 +7,28 @@ import ./places { Pitcher, Seat, Site }
 import ./plant { is_open, lid_after_flow }
 import ./shrew { Shrew }
 
-pub fn run_plants(edit supplies: [Nectar], earnings: [Size], gains: Gains, held: [Int]) {
-  proved require earnings.size == Site.all.size and supplies.size == Site.all.size
+pub fn run_plants(edit supplies: [Nectar], catches: [Size], gains: Gains, held: [Int]) {
+  proved require catches.size == Site.all.size and supplies.size == Site.all.size
   claim every site: Site {
     (before, after) = (old supplies[Int(site)], supplies[Int(site)])
     room = before.capacity - before.reserve
-    after.brewed == before.brewed + min(plant.brew_rate(site, earnings[Int(site)], gains), room)
+    after.brewed == before.brewed + min(plant.brew_rate(site, catches[Int(site)], gains), room)
       and after.licked == before.licked
   }
 
   claim every seat: Seat {
     (before, after) = (old supplies[Int(seat.site)], supplies[Int(seat.site)])
-    after.lids[seat.pitcher] == lid_after_flow(before, seat, earnings[Int(seat.site)], gains, held)
+    after.lids[seat.pitcher] == lid_after_flow(before, seat, catches[Int(seat.site)], gains, held)
   }
 
   claim every pitcher: Pitcher {
     if supplies[Int(Site.yours)].lids[pitcher] > old supplies[Int(Site.yours)].lids[pitcher] {
-      held.has(pitcher) and pitcher < plant.pitcher_count(:yours, earnings[Int(Site.yours)])
+      held.has(pitcher) and pitcher < plant.pitcher_count(:yours, catches[Int(Site.yours)])
     }
   }
 
   for site in Site.all {
-    plant.flow(edit supplies[Int(site)], site, earnings[Int(site)], gains, held)
+    plant.flow(edit supplies[Int(site)], site, catches[Int(site)], gains, held)
   }
 }
 
@@ -36,26 +36,26 @@ pub fn run_shrews(
   edit shrews: [Shrew],
   edit supplies: [Nectar],
   now: Int,
-  earnings: [Size],
+  catches: [Size],
   gains: Gains,
   rolls: [Size],
 ) {
-  proved require earnings.size == Site.all.size and supplies.size == Site.all.size
+  proved require catches.size == Site.all.size and supplies.size == Site.all.size
   proved require rolls.size == shrews.size
   proved require laws.are_seated_apart(shrews)
   proved require every shrew in shrews { laws.is_a_proper_guest(shrew, gains) }
   proved require every shrew in shrews { laws.is_on_time(shrew, now - 1) }
-  proved require every shrew in shrews { is_on_open_seat(shrew, earnings) }
+  proved require every shrew in shrews { is_on_open_seat(shrew, catches) }
 
   // These are about the seats.
   claim laws.are_seated_apart(shrews)
   claim every shrew in shrews {
-    is_on_open_seat(shrew, earnings) and laws.is_a_proper_guest(shrew, gains)
+    is_on_open_seat(shrew, catches) and laws.is_a_proper_guest(shrew, gains)
   }
 
   claim every i in 0..shrews.size {
     every seat: Seat {
-      if is_open(seat, earnings[Int(seat.site)]) {
+      if is_open(seat, catches[Int(seat.site)]) {
         laws.is_not_kept_from(seat, i, old shrews, shrews)
       }
     }
@@ -94,12 +94,12 @@ pub fn run_shrews(
     invariant every i in index..shrews.size { identical(shrews[i], old shrews[i]) }
     invariant laws.are_seated_apart(shrews)
     invariant every shrew in shrews {
-      is_on_open_seat(shrew, earnings) and laws.is_a_proper_guest(shrew, gains)
+      is_on_open_seat(shrew, catches) and laws.is_a_proper_guest(shrew, gains)
     }
 
     invariant every i in 0..index {
       every seat: Seat {
-        if is_open(seat, earnings[Int(seat.site)]) {
+        if is_open(seat, catches[Int(seat.site)]) {
           laws.is_not_kept_from(seat, i, old shrews, shrews[..index])
         }
       }
@@ -130,7 +130,7 @@ pub fn run_shrews(
       supplies[Int(Site.yours)].lids[pitcher] <= old supplies[Int(Site.yours)].lids[pitcher]
     }
 
-    vacancy = find_vacancy(shrews, index, earnings)
+    vacancy = find_vacancy(shrews, index, catches)
     take_turn(edit shrews[index], edit supplies, now, vacancy, gains, rolls[index])
   }
 }
@@ -143,28 +143,28 @@ spec fn has_had_turn(before: Shrew, after: Shrew, is_wet: Bool, now: Int, roll: 
     and laws.goes_its_own_way(before, after, now, roll)
 }
 
-spec fn is_on_open_seat(shrew: Shrew, earnings: [Size]) -> Bool {
-  if shrew.doing.seat() is some(seat) { is_open(seat, earnings[Int(seat.site)]) } else { true }
+spec fn is_on_open_seat(shrew: Shrew, catches: [Size]) -> Bool {
+  if shrew.doing.seat() is some(seat) { is_open(seat, catches[Int(seat.site)]) } else { true }
 }
 
 // Returns the first free pitcher of the plant that this shrew is waiting at.
-fn find_vacancy(shrews: [Shrew], index: Int, earnings: [Size]) -> Seat? {
+fn find_vacancy(shrews: [Shrew], index: Int, catches: [Size]) -> Seat? {
   claim if result is some(seat) {
     every shrew in shrews { shrew.doing.seat() != seat }
   }
 
   claim if result is some(seat) {
-    is_open(seat, earnings[Int(seat.site)]) and shrews[index].is_waiting_at(seat.site)
+    is_open(seat, catches[Int(seat.site)]) and shrews[index].is_waiting_at(seat.site)
   }
 
   claim every seat: Seat {
-    if shrews[index].is_waiting_at(seat.site) and is_open(seat, earnings[Int(seat.site)]) {
+    if shrews[index].is_waiting_at(seat.site) and is_open(seat, catches[Int(seat.site)]) {
       laws.is_taken(shrews, seat) or (result is some(first) and first.pitcher <= seat.pitcher)
     }
   }
 
   :waiting(site, _) = shrews[index].doing else return none
-  for pitcher in 0..plant.pitcher_count(site, earnings[Int(site)]) {
+  for pitcher in 0..plant.pitcher_count(site, catches[Int(site)]) {
     seat = Seat { site, pitcher }
     if shrews.all(shrew => shrew.doing.seat() != seat) { return seat }
   }

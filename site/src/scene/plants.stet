@@ -8,7 +8,7 @@ import ./pitcher_art { Bud, Flower, Leaf, Sparkles, Well }
 import ./poses
 
 // Each spurt gives a rival a pair of tall, bright leaves, and an arrow on its sign.
-pub view Rival(site: Site, supply: Nectar, earned: Int, spurts: Int) {
+pub view Rival(site: Site, supply: Nectar, caught: Int, spurts: Int) {
   mouth = poses.of_seat(Seat { site, pitcher: 0 })
 
   <g class="plant plant-{site.name}">
@@ -27,7 +27,7 @@ pub view Rival(site: Site, supply: Nectar, earned: Int, spurts: Int) {
     </g>
     <g class="sign" transform="translate({site.x} {site.y + 22})">
       <rect x="-44" y="-13" width="88" height="26" rx="13"/>
-      <text y="5">"{site.label} " <tspan>{earned}</tspan></text>
+      <text y="5">"{site.label} " <tspan>{caught}</tspan></text>
       for spurt in 0..spurts {
         <path class="arrow" d="M{16 * spurt - 8 * spurts + 1} -11l7 -11l7 11Z"/>
       }
@@ -35,8 +35,8 @@ pub view Rival(site: Site, supply: Nectar, earned: Int, spurts: Int) {
   </g>
 }
 
-// The flower goes by today's catch, and the pitchers by `earned_in_all`.
-pub view YourPlant(supply: Nectar, earned: Size, earned_in_all: Size, growths: List<Growth>) {
+// The flower goes by today's catch, and the pitchers by `caught_in_all`.
+pub view YourPlant(supply: Nectar, caught: Size, caught_in_all: Size, growths: List<Growth>) {
   <g
     class="plant plant-yours"
     class.rich-sap={growths.has(:rich_sap)}
@@ -48,7 +48,7 @@ pub view YourPlant(supply: Nectar, earned: Size, earned_in_all: Size, growths: L
       for (angle, percent) in [(-160, 105), (-12, 115), (-118, 70), (-48, 80)] key angle {
         <Leaf angle={F64(angle)} scale={F64(percent) / 100.0}/>
       }
-      if earned >= milestones.catch_to_flower { <Flower/> }
+      if caught >= milestones.catch_to_flower { <Flower/> }
     </g>
     for pitcher in 0..most_pitchers { <Stalk pitcher={pitcher}/> }
     if growths.has(:deep_well) {
@@ -59,11 +59,11 @@ pub view YourPlant(supply: Nectar, earned: Size, earned_in_all: Size, growths: L
     for pitcher in 0..most_pitchers {
       mouth = poses.of_seat(Seat { site: :yours, pitcher })
       <g transform="translate({mouth.x} {mouth.y})">
-        if pitcher < milestones.pitcher_count(earned_in_all) {
+        if pitcher < milestones.pitcher_count(caught_in_all) {
           <g class="pitcher"><pitcher_art.Pitcher wetness={wetness(supply, pitcher)}/></g>
           if growths.has(:sweet_nectar) { <Sparkles/> }
         } else {
-          <Bud ripeness={F64(earned_in_all) / F64(milestones.catch_to_open(pitcher))}/>
+          <Bud ripeness={F64(caught_in_all) / F64(milestones.catch_to_open(pitcher))}/>
         }
       </g>
     }

@@ -32,14 +32,14 @@ pub view Scene(forest: Forest, gains: Gains, moment: F64, children: view()) {
       <Rival
         site={site}
         supply={forest.supply(site)}
-        earned={forest.earned(site)}
+        caught={forest.caught(site)}
         spurts={gains.spurts_of(site)}
       />
     }
     <YourPlant
       supply={forest.supply(:yours)}
-      earned={forest.earned(:yours)}
-      earned_in_all={forest.earned_in_all(:yours)}
+      caught={forest.caught(:yours)}
+      caught_in_all={forest.caught_in_all(:yours)}
       growths={gains.growths}
     />
     for shrew in forest.shrews key shrew.name { <LatestCatch gut={shrew.gut} now={forest.now}/> }
