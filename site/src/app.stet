@@ -23,7 +23,7 @@ claim before season_save.replace_with(_) {
 view Page() {
   <main
     class="game dark phase-{today.phase.name}"
-    on.keydown={press_key(event)}
+    on.keydown={pause_or_ooze(event)}
     on.keyup={controls.release_key(event)}
     on.pointerup={controls.release_pointer(event)}
     on.pointercancel={controls.release_pointer(event)}
@@ -56,11 +56,11 @@ view Page() {
   </main>
 }
 
-fn press_key(event: KeyEvent) {
+fn pause_or_ooze(event: KeyEvent) {
   if event.key is "p" | "P" | "Escape" and not (event.repeat or event.ctrl or event.meta) {
     today.toggle_pause()
   } else if today.phase == :playing and controls.target_of(event) is some(target) {
-    controls.press_key(event, target)
+    controls.hold_by_key(event, target)
   } else if event.repeat and event.key is " " | "Enter" {
     // A key that was already down for oozing mustn't press a button that has just appeared.
     event.prevent_default()

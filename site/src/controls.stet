@@ -9,7 +9,7 @@ type Grip = by_key(code: Text) | by_pointer(id: Int) | by_touch(id: Int)
 
 var grips = Map<Grip, Target>()
 
-pub fn press_key(event: KeyEvent, target: Target) {
+pub fn hold_by_key(event: KeyEvent, target: Target) {
   event.prevent_default()
   @grips[:by_key(event.code)] = target
 }
@@ -19,25 +19,30 @@ pub fn release_key(event: KeyEvent) {
   if @grips.swap_remove(:by_key(event.code)) is not none { event.prevent_default() }
 }
 
-pub fn press_pointer(event: PointerEvent, target: Target) {
-  if event.button == 0 { @grips[:by_pointer(event.id)] = target }
+// Lets the mouse or a finger hold a pitcher by this element. Page hears them let go.
+pub fn make_holdable(element: Element, pitcher: Pitcher) {
+  element.on_pointerdown(event => {
+    if event.button == 0 { @grips[:by_pointer(event.pointer_id)] = :one(pitcher) }
+
+    // The element follows the pointer from now on, so that it's heard to let go anywhere.
+    element.set_pointer_capture(event.pointer_id)
+  })
+
+  // While one finger scrolls the page, the browser reports the others only by touch events.
+  element.on_touchstart(event => {
+    for touch in event.target_touches { @grips[:by_touch(touch.identifier)] = :one(pitcher) }
+  })
+
+  // A long press would otherwise open the browser's menu.
+  element.on_contextmenu(event => event.prevent_default())
 }
 
 pub fn release_pointer(event: PointerEvent) { _ = @grips.swap_remove(:by_pointer(event.id)) }
 
-// While one finger scrolls the page, the browser reports the others only by touch events.
-pub fn press_touches(event: BasicEvent, target: Target) {
-  for touch in touch_event(event).target_touches { @grips[:by_touch(touch.identifier)] = target }
-}
-
 pub fn release_touches(event: BasicEvent) {
-  for touch in touch_event(event).changed_touches {
-    _ = @grips.swap_remove(:by_touch(touch.identifier))
-  }
-}
-
-fn touch_event(event: BasicEvent) -> TouchEvent {
-  browser.event_of(event.handle)?.as<TouchEvent>() else panic("only touch handlers call this")
+  lifting =
+    browser.event_of(event.handle)?.as<TouchEvent>() else panic("only touch handlers call this")
+  for touch in lifting.changed_touches { _ = @grips.swap_remove(:by_touch(touch.identifier)) }
 }
 
 pub fn release_all() { @grips = Map<Grip, Target>() }

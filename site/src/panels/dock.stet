@@ -1,4 +1,5 @@
 // The nectar gauge, and a button for each pitcher that says who is on it.
+import browser
 import ../controls
 import ../rules/milestones
 import ../rules/nectar
@@ -39,11 +40,8 @@ view OozeButton(pitcher: Pitcher) {
     aria-describedby="pitcher-{pitcher}"
     aria-pressed={@is_grown and today.held.has(pitcher)}
     disabled={not @is_grown}
-    on.pointerdown={controls.press_pointer(event, :one(pitcher))}
-    on.pointermove={}
-    on.touchstart={controls.press_touches(event, :one(pitcher))}
-    on.keydown.enter={controls.press_key(event, :one(pitcher))}
-    on.contextmenu.prevent={}
+    on.mount={controls.make_holdable(element, pitcher)}
+    on.keydown.enter={controls.hold_by_key(event, :one(pitcher))}
   >
     <kbd>{pitcher + 1}</kbd>
     <span class="occupant" id="pitcher-{pitcher}">

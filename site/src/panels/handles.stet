@@ -1,4 +1,5 @@
 // The pitchers in the picture can be held too, as their buttons can.
+import browser
 import ../controls
 import ../rules/places { Seat }
 import ../scene/poses
@@ -12,10 +13,7 @@ pub view Handles(pitcher_count: Int) {
       y={mouth.y - 110.0}
       width="132"
       height="220"
-      on.pointerdown={controls.press_pointer(event, :one(pitcher))}
-      on.pointermove={}
-      on.touchstart={controls.press_touches(event, :one(pitcher))}
-      on.contextmenu.prevent={}
+      on.mount={controls.make_holdable(element, pitcher)}
     />
   }
 }
